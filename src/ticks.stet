@@ -3,3 +3,9 @@
 pub const per_second = 5
 pub const per_minute = 60 * per_second
 pub const per_hour = 60 * per_minute
+
+// How often an awake leader sends each follower a heartbeat.
+pub const heartbeat = per_second
+
+// An awake follower that hears from no leader for between one and two of these starts an election.
+pub const election = 3 * per_second

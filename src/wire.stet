@@ -4,8 +4,29 @@ pub type ServerId = Size
 pub type GroupId = Size
 pub type Term = Size
 
+// A trial asks whether the candidate would win, before it disturbs the group with a new term.
+pub type Round = trial | real
+
+pub type Body =
+  | ask_vote(Round)
+  | vote(Round)
+  | heartbeat
+  | outdated  // The answer to a request from an older term.
+
+// Whether the sender is waiting for the receiver to act, rather than answering it.
+pub fn Body.is_request(self) -> Bool {
+  match self {
+    :ask_vote(_) | :heartbeat => true
+    :vote(_) | :outdated => false
+  }
+}
+
+// A Raft message from one replica of a group to another.
+pub data Message { term: Term, body: Body }
+
 pub type Payload =
   | alive  // The liveness signal, which all the groups on a pair of servers share.
+  | raft(GroupId, Message)
 
 // `boot` counts the sender's restarts, so that even one too quick to be missed gets noticed.
 pub data Packet { from: ServerId, to: ServerId, boot: Size, payload: Payload }
