@@ -1,12 +1,20 @@
 // One member of one Raft group. It knows nothing about sleep.
 import random
+import ./log { Log }
 import ./ticks
-import ./wire { Body, GroupId, Message, Outbox, Round, ServerId, Term }
+import ./wire {
+  Append, Body, Candidacy, Entry, GroupId, Message, Outbox, Round, ServerId, Term, Write,
+}
 
 pub type Role = follower | candidate(Round) | leader
 
 // What this member knows about another.
-pub data Peer { server: ServerId, has_voted: Bool = false }
+pub data Peer {
+  server: ServerId,
+  has_voted: Bool = false,
+  send_after: Size = 0,  // How many of the leader's entries it's thought to have.
+  matched: Size = 0,     // How many it has acknowledged.
+}
 
 pub type Node {
   pub readonly group: GroupId,
@@ -16,6 +24,7 @@ pub type Node {
   // These are on disk, and survive a restart.
   pub readonly term: Term = 0,
   voted_for: ServerId? = none,
+  pub readonly log: Log = Log.new(),
 
   pub readonly role: Role = :follower,
   pub readonly leader: ServerId? = none,
@@ -41,7 +50,7 @@ pub fn Node.restart(edit self) {
 pub fn Node.tick(edit self, edit out: Outbox) {
   @elapsed += 1
   if @role is :leader {
-    if @elapsed >= ticks.heartbeat { @send_heartbeats(edit out) }
+    if @elapsed >= ticks.heartbeat { @send_appends(edit out) }
   } else if @elapsed >= @timeout {
     @campaign(:trial, edit out)
   }
@@ -55,11 +64,22 @@ pub fn Node.receive(edit self, from: ServerId, message: Message, edit out: Outbo
 
   if message.term > @term { @enter_term(message.term) }
   match message.body {
-    :ask_vote(round) => @consider_vote(from, round, edit out)
+    :ask_vote(candidacy) => @consider_vote(from, candidacy, edit out)
     :vote(round) => @count_vote(from, round, edit out)
-    :heartbeat => @follow(from)
+    :append(append) => @follow(from, append, edit out)
+    :accepted(size) => if @role is :leader { @note_accepted(from, size) }
+    :refused(size) => if @role is :leader { @note_refused(from, size, edit out) }
     :outdated => {}  // Only its term matters.
   }
+}
+
+// Starts to replicate a write, unless it's a retry of one that the log already has.
+pub fn Node.propose(edit self, write: Write, edit out: Outbox) {
+  require @role is :leader
+
+  if @log.has_write(write) { return }
+  @log.push(Entry { term: @term, write })
+  @send_appends(edit out)
 }
 
 fn Node.send(self, to: ServerId, take body: Body, edit out: Outbox) {
@@ -97,15 +117,17 @@ fn Node.campaign(edit self, round: Round, edit out: Outbox) {
   @leader = none
   @reset_timer()
   for edit peer in @peers { peer.has_voted = false }
-  for peer in @peers { @send(peer.server, :ask_vote(round), edit out) }
+  candidacy = Candidacy { round, log_size: @log.size(), last_term: @log.last_term() }
+  for peer in @peers { @send(peer.server, :ask_vote(candidacy), edit out) }
 }
 
 fn Node.has_live_leader(self) -> Bool {
   @role is :leader or (@leader is not none and @elapsed < ticks.election)
 }
 
-fn Node.consider_vote(edit self, from: ServerId, round: Round, edit out: Outbox) {
-  match round {
+fn Node.consider_vote(edit self, from: ServerId, candidacy: Candidacy, edit out: Outbox) {
+  if (candidacy.last_term, candidacy.log_size) < (@log.last_term(), @log.size()) { return }
+  match candidacy.round {
     :trial => if @has_live_leader() { return }
     :real => {
       if @voted_for is some(chosen) and chosen != from { return }
@@ -114,7 +136,7 @@ fn Node.consider_vote(edit self, from: ServerId, round: Round, edit out: Outbox)
     }
   }
 
-  @send(from, :vote(round), edit out)
+  @send(from, :vote(candidacy.round), edit out)
 }
 
 fn Node.count_vote(edit self, from: ServerId, round: Round, edit out: Outbox) {
@@ -131,16 +153,61 @@ fn Node.count_vote(edit self, from: ServerId, round: Round, edit out: Outbox) {
 fn Node.lead(edit self, edit out: Outbox) {
   @role = :leader
   @leader = @id
-  @send_heartbeats(edit out)
+  for edit peer in @peers { peer = Peer { server: peer.server, send_after: @log.size() } }
+
+  // Entries from older terms can only commit behind one from this term.
+  @log.push(Entry { term: @term })
+  @send_appends(edit out)
 }
 
-fn Node.follow(edit self, leader: ServerId) {
+// Replication
+
+fn Node.send_appends(edit self, edit out: Outbox) {
+  @elapsed = 0
+  for peer in @peers { @send_append(peer, edit out) }
+}
+
+fn Node.send_append(self, peer: Peer, edit out: Outbox) {
+  append = Append {
+    after: peer.send_after,
+    after_term: @log.term_before(peer.send_after),
+    entries: copy @log.entries[peer.send_after..],
+    committed: @log.committed,
+  }
+
+  @send(peer.server, :append(append), edit out)
+}
+
+fn Node.follow(edit self, leader: ServerId, append: Append, edit out: Outbox) {
   @role = :follower
   @leader = leader
   @elapsed = 0
+  if not @log.matches(append.after, append.after_term) {
+    // Committed entries are the same everywhere, so one more try from there is sure to fit.
+    @send(leader, :refused(@log.committed), edit out)
+    return
+  }
+
+  @log.merge(append.after, append.entries)
+  matched = append.after + append.entries.size
+  @log.commit(min(append.committed, matched))
+  @send(leader, :accepted(matched), edit out)
 }
 
-fn Node.send_heartbeats(edit self, edit out: Outbox) {
-  @elapsed = 0
-  for peer in @peers { @send(peer.server, :heartbeat, edit out) }
+fn Node.note_accepted(edit self, from: ServerId, size: Size) {
+  at = @peer_index(from)
+  edit sender = @peers[at]
+  sender.matched = max(sender.matched, size)
+  sender.send_after = max(sender.send_after, size)
+
+  holders = @peers.count(peer => peer.matched >= size)
+  if @is_majority_with(holders) and @log.term_before(size) == @term { @log.commit(size) }
+}
+
+fn Node.note_refused(edit self, from: ServerId, size: Size, edit out: Outbox) {
+  at = @peer_index(from)
+  resend_after = max(size, @peers[at].matched)
+  if resend_after >= @peers[at].send_after { return }  // This refusal is old news.
+  @peers[at].send_after = resend_after
+  @send_append(@peers[at], edit out)
 }

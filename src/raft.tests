@@ -5,6 +5,7 @@ type Group {
   nodes: List<Node>,
   network: Network,
   leaders: Map<Term, ServerId> = Map(),  // Everyone who has ever led.
+  history: List<Entry> = [],             // Every entry that anyone has ever committed.
 }
 
 fn Group.new(size: Size, seed: Int, faults: Faults = Faults {}) -> Group {
@@ -42,6 +43,21 @@ fn Group.run(edit self, tick_count: Int) {
 fn Group.check(edit self, id: ServerId) {
   node = @nodes[id]
   if node.role is :leader { expect @leaders.get_or_insert(node.term, id) == id }
+  committed = node.log.entries[..node.log.committed]
+  if committed.size > @history.size { @history.extend(committed[@history.size..]) }
+  expect committed == @history[..committed.size]
+}
+
+fn Group.written(self) -> List<Size> { @history.filter_map(entry => entry.write?.number) }
+
+// Offers the next write to every node that thinks it leads.
+fn Group.write(edit self) {
+  write = Write { number: @written().size + 1, event: :position }
+  for id in 0..@nodes.size {
+    var out = Outbox { from: id }
+    if @nodes[id].role is :leader { @nodes[id].propose(write, edit out) }
+    @post(out)
+  }
 }
 
 // The leader of the newest term that has one.
@@ -91,11 +107,38 @@ test "a follower that was cut off or restarted doesn't unseat the leader" (seed:
 
 test "a restart doesn't give a member a second vote in a term" {
   var node = Node.new(0, 0, [0, 1, 2], random.new(1)), out = Outbox { from: 0 }
-  request = Message { term: 1, body: :ask_vote(:real) }
+  candidacy = Candidacy { round: :real, log_size: 0, last_term: 0 }
+  request = Message { term: 1, body: :ask_vote(candidacy) }
   node.receive(1, request, edit out)
   node.restart()
   node.receive(2, request, edit out)
   expect out.packets.map(packet => packet.to) == [1]
+}
+
+test "a write commits once, and only with a majority" (seed: u32) {
+  var group = Group.new(3, seed)
+  group.run(settle)
+  leader = group.leader()
+  for step in [1, 2] { group.network.cut_off((leader + step) % 3) }
+  group.write()
+  group.write()
+  group.run(settle)
+  expect group.written().is_empty()
+
+  group.network.reconnect((leader + 1) % 3)
+  group.run(settle)
+  expect group.written() == [1]
+}
+
+test "a majority for an older term's entry doesn't commit it" {
+  var node = Node.new(0, 0, [0, 1, 2], random.new(1)), out = Outbox { from: 0 }
+  node.log.push(Entry { term: 1 })
+  node.term = 3
+  node.lead(edit out)
+  node.receive(1, Message { term: 3, body: :accepted(1) }, edit out)
+  expect node.log.committed == 0
+  node.receive(1, Message { term: 3, body: :accepted(2) }, edit out)
+  expect node.log.committed == 2
 }
 
 test "Raft's rules hold through restarts and cuts on a bad network" (seed: u32) {
@@ -110,6 +153,7 @@ test "Raft's rules hold through restarts and cuts on a bad network" (seed: u32) 
       else => group.network.reconnect(id)
     }
 
+    group.write()
     group.run(rng.below(ticks.election))
   }
 
@@ -117,4 +161,6 @@ test "Raft's rules hold through restarts and cuts on a bad network" (seed: u32) 
   for id in 0..size { group.network.reconnect(id) }
   group.run(2 * settle)
   expect group.nodes.all(node => node.leader == group.leader())
+  expect group.nodes.all(node => node.log.entries == group.history)
+  expect group.written() == List.filled_by(group.written().size, at => Size(at + 1))
 }

@@ -4,20 +4,35 @@ pub type ServerId = Size
 pub type GroupId = Size
 pub type Term = Size
 
+pub type Event = unlock | position | lock
+
+// Each scooter numbers its writes from 1, so that a retry can be recognized.
+pub data Write { number: Size, event: Event }
+
+// A new leader begins its term with an entry that has no write.
+pub data Entry { term: Term, write: Write? = none }
+
 // A trial asks whether the candidate would win, before it disturbs the group with a new term.
 pub type Round = trial | real
 
+pub data Candidacy { round: Round, log_size: Size, last_term: Term }
+
+// The leader's entries that follow its first `after`, the last of which is from `after_term`.
+pub data Append { after: Size, after_term: Term, entries: List<Entry>, committed: Size }
+
 pub type Body =
-  | ask_vote(Round)
+  | ask_vote(Candidacy)
   | vote(Round)
-  | heartbeat
-  | outdated  // The answer to a request from an older term.
+  | append(Append)  // With no entries, this is a heartbeat.
+  | accepted(Size)  // The follower's log matches the leader's for this many entries.
+  | refused(Size)   // The append didn't fit, and the leader should resend from here.
+  | outdated        // The answer to a request from an older term.
 
 // Whether the sender is waiting for the receiver to act, rather than answering it.
 pub fn Body.is_request(self) -> Bool {
   match self {
-    :ask_vote(_) | :heartbeat => true
-    :vote(_) | :outdated => false
+    :ask_vote(_) | :append(_) => true
+    :vote(_) | :accepted(_) | :refused(_) | :outdated => false
   }
 }
 
