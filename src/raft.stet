@@ -1,4 +1,4 @@
-// One member of one Raft group. It knows nothing about sleep.
+// One member of one Raft group. When it runs and when it sleeps is decided in the replica module.
 import random
 import ./log { Log }
 import ./ticks
@@ -43,16 +43,41 @@ pub fn Node.new(group: GroupId, id: ServerId, members: [ServerId], take rng: ran
 // Forgets what isn't on disk.
 pub fn Node.restart(edit self) {
   @role = :follower
+  @forget_leader()
+}
+
+// Frees a follower to vote for a new leader at once.
+pub fn Node.forget_leader(edit self) {
   @leader = none
   @reset_timer()
 }
 
-pub fn Node.tick(edit self, edit out: Outbox) {
-  @elapsed += 1
+// Carries on after a pause. A leader then waits to hear from each follower again before it counts
+// that one as caught up, so it can't go back to sleep while a follower is still queued to wake.
+pub fn Node.resume(edit self, edit out: Outbox) {
+  @reset_timer()
   if @role is :leader {
-    if @elapsed >= ticks.heartbeat { @send_appends(edit out) }
-  } else if @elapsed >= @timeout {
-    @campaign(:trial, edit out)
+    for edit peer in @peers { peer.matched = 0 }
+    @send_appends(edit out)
+  }
+}
+
+// For a follower whose leader has said, outside an append, that all of this log is committed.
+pub fn Node.commit_all(edit self) { @log.commit(@log.size()) }
+
+// Whether this is a leader with nothing left to replicate or commit.
+pub fn Node.is_caught_up(self) -> Bool {
+  @role is :leader and @log.is_all_committed() and @peers.all(peer => peer.matched == @log.size())
+}
+
+pub fn Node.is_heartbeat_due(self) -> Bool { @elapsed + 1 >= ticks.heartbeat }
+
+pub fn Node.tick(edit self, edit out: Outbox) {
+  if @role is :leader {
+    if @is_heartbeat_due() { @send_appends(edit out) } else { @elapsed += 1 }
+  } else {
+    @elapsed += 1
+    if @elapsed >= @timeout { @campaign(:trial, edit out) }
   }
 }
 

@@ -9,3 +9,6 @@ pub const heartbeat = per_second
 
 // An awake follower that hears from no leader for between one and two of these starts an election.
 pub const election = 3 * per_second
+
+// A leader sleeps after its group has been caught up for this long with no write.
+pub const idle = 30 * per_second

@@ -39,9 +39,13 @@ pub fn Body.is_request(self) -> Bool {
 // A Raft message from one replica of a group to another.
 pub data Message { term: Term, body: Body }
 
+// From the leader of `term`: every member has all of its log, and all of that is committed.
+pub data Sleep { term: Term, log_size: Size }
+
 pub type Payload =
   | alive  // The liveness signal, which all the groups on a pair of servers share.
   | raft(GroupId, Message)
+  | sleep(GroupId, Sleep)
 
 // `boot` counts the sender's restarts, so that even one too quick to be missed gets noticed.
 pub data Packet { from: ServerId, to: ServerId, boot: Size, payload: Payload }

@@ -1,0 +1,94 @@
+// The rules for sleep, for one server's member of one group.
+//
+// A replica that isn't awake is frozen: it has no timers, sends nothing, and leaves its Raft node
+// alone. It never wakes itself. It says when it needs to, and its server chooses the tick.
+import ./raft { Node }
+import ./ticks
+import ./wire { Message, Outbox, ServerId, Sleep, Write }
+
+pub type Mode =
+  | awake
+  | asleep
+  | unstarted  // Its server has booted, and hasn't yet got to it. Its log may be in any state.
+
+// The answer to a scooter, which repeats its write until it hears `committed`.
+pub type Answer = committed | replicating | needs_waking | not_leader(ServerId?)
+
+pub type Replica {
+  pub readonly node: Node,
+  pub readonly mode: Mode = :unstarted,
+  may_sleep: Bool,  // This is only false in the run that measures what sleep saves.
+  idle_ticks: Size = 0,
+
+  // The latest message from each peer that's waiting for this replica to wake. Dropping the earlier
+  // ones is no worse than the network losing them.
+  held: Map<ServerId, Message> = Map(),
+}
+
+pub fn Replica.new(take node: Node, may_sleep: Bool) -> Replica { Replica { node, may_sleep } }
+
+pub fn Replica.sleeps_under(self, leader: ServerId) -> Bool {
+  @mode is :asleep and @node.leader == leader
+}
+
+pub fn Replica.restart(edit self) {
+  @mode = :unstarted
+  @node.restart()
+  @held.clear()
+}
+
+pub fn Replica.wake(edit self, is_leader_lost: Bool, edit out: Outbox) {
+  @mode = :awake
+  @idle_ticks = 0
+  if is_leader_lost { @node.forget_leader() }
+  @node.resume(edit out)
+  for from, message in @held { @node.receive(from, message, edit out) }
+  @held.clear()
+}
+
+pub fn Replica.tick(edit self, edit out: Outbox) {
+  if @mode is not :awake { return }
+  @idle_ticks = if @may_sleep and @node.is_caught_up() { @idle_ticks + 1 } else { 0 }
+
+  // The sleep message takes a heartbeat's place, so that it seldom overtakes the one before.
+  if @idle_ticks >= ticks.idle and @node.is_heartbeat_due() {
+    @mode = :asleep
+    sleep = Sleep { term: @node.term, log_size: @node.log.size() }
+    for peer in @node.peers { out.send(peer.server, :sleep(@node.group, sleep)) }
+  } else {
+    @node.tick(edit out)
+  }
+}
+
+// Returns true if the message has been held, and the replica needs waking to deal with it.
+pub fn Replica.receive(edit self, from: ServerId, message: Message, edit out: Outbox) -> Bool {
+  if @mode is :awake {
+    @node.receive(from, message, edit out)
+    return false
+  }
+
+  // A late answer to a heartbeat, or anything from an older term, isn't worth waking for.
+  is_news = message.term > @node.term or (message.term == @node.term and message.body.is_request())
+  if is_news { @held[from] = message }
+  is_news
+}
+
+// The message may have been delayed, so it only counts if it still describes this replica. One
+// that's lost or ignored does no harm: the follower's call for an election wakes the leader.
+pub fn Replica.receive_sleep(edit self, from: ServerId, sleep: Sleep) {
+  is_from_leader = @node.role is :follower and @node.leader == from and @node.term == sleep.term
+  has_same_log = @node.log.size() == sleep.log_size and @node.log.last_term() == sleep.term
+  if @mode is :awake and is_from_leader and has_same_log {
+    @node.commit_all()
+    @mode = :asleep
+  }
+}
+
+pub fn Replica.submit(edit self, write: Write, edit out: Outbox) -> Answer {
+  if @node.log.has_committed(write) { return :committed }
+  if @node.role is not :leader { return :not_leader(@node.leader) }
+  if @mode is not :awake { return :needs_waking }
+  @idle_ticks = 0
+  @node.propose(write, edit out)
+  :replicating
+}

@@ -1,0 +1,166 @@
+import random
+import ./wire { Append, Candidacy, Packet }
+
+// Three replicas that wake as soon as they ask to, on a network that takes no time.
+type Trio {
+  replicas: List<Replica>,
+  deaf: ServerId? = none,  // Packets to this one are lost.
+  sent: List<Packet> = [],
+}
+
+fn Trio.post(edit self, take out: Outbox) {
+  for packet in take out.packets {
+    @sent.push(packet)
+    if packet.to == @deaf { continue }
+    var replies = Outbox { from: packet.to }
+    edit replica = @replicas[packet.to]
+    match packet.payload {
+      :raft(_, message) => if replica.receive(packet.from, message, edit replies) {
+        replica.wake(false, edit replies)
+      }
+      :sleep(_, sleep) => replica.receive_sleep(packet.from, sleep)
+      :alive => panic("replicas don't send liveness signals")
+    }
+
+    @post(replies)
+  }
+}
+
+fn Trio.act(edit self, id: ServerId, action: fn(edit Replica, edit Outbox)) {
+  var out = Outbox { from: id }
+  action(edit @replicas[id], edit out)
+  @post(out)
+}
+
+fn Trio.run(edit self, tick_count: Int) {
+  for _ in 0..tick_count {
+    for id in 0..3 { @act(id, (edit replica, edit out) => replica.tick(edit out)) }
+  }
+}
+
+fn Trio.wake(edit self, id: ServerId) {
+  @act(id, (edit replica, edit out) => replica.wake(false, edit out))
+}
+
+fn Trio.write(edit self, expected: Answer) {
+  @act(0, (edit replica, edit out) => { expect replica.submit(unlock, edit out) == expected })
+}
+
+fn Trio.modes(self) -> List<Mode> { @replicas.map(replica => replica.mode) }
+
+const unlock = Write { number: 1, event: :unlock }
+const until_asleep = ticks.idle + ticks.heartbeat
+
+// Replica 0 leads in term 1, and all three are awake, with one committed entry.
+fn awake_trio(may_sleep: Bool = true) -> Trio {
+  var trio = Trio {
+    replicas: List.filled_by(3, id => {
+      Replica.new(Node.new(0, id, [0, 1, 2], random.new(id)), may_sleep)
+    }),
+  }
+
+  trio.wake(0)
+  trio.run(2 * ticks.election + ticks.heartbeat)
+  expect trio.replicas.all(replica => replica.node.leader == 0 and replica.node.log.committed == 1)
+  trio
+}
+
+fn sleeping_trio() -> Trio {
+  var trio = awake_trio()
+  trio.run(until_asleep)
+  expect trio.modes() == [:asleep, :asleep, :asleep]
+  trio
+}
+
+test "an idle group sleeps, and then sends nothing" {
+  var trio = sleeping_trio()
+  trio.sent.clear()
+  trio.run(ticks.per_hour)
+  expect trio.sent.is_empty()
+}
+
+test "a group that may not sleep stays awake" {
+  var trio = awake_trio(may_sleep: false)
+  trio.run(2 * until_asleep)
+  expect trio.modes() == [:awake, :awake, :awake]
+}
+
+test "a write wakes the group, commits without an election, and the group sleeps again" {
+  var trio = sleeping_trio()
+  trio.write(:needs_waking)
+  trio.wake(0)
+  trio.write(:replicating)
+  trio.write(:committed)
+  trio.run(ticks.idle - 1)
+  expect trio.modes() == [:awake, :awake, :awake]
+
+  trio.run(ticks.heartbeat + 1)
+  expect trio.modes() == [:asleep, :asleep, :asleep]
+  expect trio.replicas.all(replica => replica.node.term == 1 and replica.node.log.committed == 2)
+}
+
+test "a sleeping follower names its leader without waking" {
+  var trio = sleeping_trio(), out = Outbox { from: 1 }
+  expect trio.replicas[1].submit(unlock, edit out) == :not_leader(0)
+  expect trio.replicas[1].mode is :asleep and out.packets.is_empty()
+}
+
+test "a leader stays awake until the last follower has caught up" {
+  var trio = awake_trio()
+  trio.deaf = 2
+  trio.write(:replicating)
+  trio.write(:committed)
+  trio.run(3 * until_asleep)
+  expect trio.replicas[0].mode is :awake
+
+  trio.deaf = none
+  trio.run(ticks.heartbeat + until_asleep)
+  expect trio.modes() == [:asleep, :asleep, :asleep]
+}
+
+test "a leader that has woken doesn't sleep until it has heard from every follower" {
+  var trio = sleeping_trio()
+  trio.deaf = 2
+  trio.wake(0)
+  trio.run(3 * until_asleep)
+  expect trio.modes() == [:awake, :awake, :asleep]
+}
+
+test "a follower that misses the sleep message wakes the group, which keeps its leader" {
+  var trio = awake_trio()
+  trio.deaf = 2
+  while trio.replicas[0].mode is :awake { trio.run(1) }
+  expect trio.modes() == [:asleep, :asleep, :awake]
+
+  trio.deaf = none
+  trio.run(2 * ticks.election + until_asleep)
+  expect trio.modes() == [:asleep, :asleep, :asleep]
+  expect trio.replicas.all(replica => replica.node.leader == 0 and replica.node.term == 1)
+}
+
+test "a delayed sleep message doesn't silence a newer term, even under the same leader" {
+  var follower = copy awake_trio().replicas[1], out = Outbox { from: 1 }
+  heartbeat = Append { after: 1, after_term: 1, entries: [], committed: 1 }
+  _ = follower.receive(each(0, 2), Message { term: 2, body: :append(heartbeat) }, edit out)
+  follower.receive_sleep(0, Sleep { term: 1, log_size: 1 })
+  expect follower.mode is :awake and follower.node.term == 2
+}
+
+test "a delayed sleep message doesn't hide a later write in the same term" {
+  var trio = awake_trio()
+  trio.write(:replicating)
+  trio.replicas[1].receive_sleep(0, Sleep { term: 1, log_size: 1 })
+  expect trio.replicas[1].mode is :awake and not trio.replicas[1].node.log.is_all_committed()
+}
+
+test "a sleeper ignores late answers, and holds a newer term until it's woken" {
+  var leader = copy sleeping_trio().replicas[0], out = Outbox { from: 0 }
+  expect not leader.receive(1, Message { term: 1, body: :accepted(1) }, edit out)
+
+  candidacy = Candidacy { round: :real, log_size: 1, last_term: 1 }
+  expect leader.receive(1, Message { term: 2, body: :ask_vote(candidacy) }, edit out)
+  expect leader.mode is :asleep and out.packets.is_empty()
+
+  leader.wake(false, edit out)
+  expect out.packets.last()?.payload == :raft(0, Message { term: 2, body: :vote(:real) })
+}
