@@ -1,0 +1,38 @@
+// The groups that one server has yet to wake. It's first come, first served, so none can starve.
+import ./wire { GroupId }
+
+pub table Reason   | label: Str                  | is_leader_lost: Bool {
+  write            | "a scooter's write"         | false
+  leader_message   | "a message from the leader" | false
+  election         | "a call for an election"    | false
+  leader_suspected | "leader's server suspected" | true
+  leader_restarted | "leader's server restarted" | true
+  own_restart      | "own server restarted"      | false
+  first_start      | "first start"               | false
+}
+
+pub type Limit = Int where it >= 1
+
+pub data WakeUp { group: GroupId, reason: Reason, queued_at: Size }
+
+pub type WakeQueue { waiting: List<WakeUp> = [], groups: Set<GroupId> = Set() }
+
+pub fn WakeQueue.new() -> WakeQueue { WakeQueue {} }
+
+pub fn WakeQueue.has(self, group: GroupId) -> Bool { @groups.has(group) }
+
+// A group that's already waiting keeps its place and its first reason.
+pub fn WakeQueue.add(edit self, wake_up: WakeUp) {
+  if @groups.has(wake_up.group) { return }
+  @groups.add(wake_up.group)
+  @waiting.push(wake_up)
+}
+
+// Removes and returns the groups that have waited longest.
+pub fn WakeQueue.release(edit self, limit: Limit) -> List<WakeUp> {
+  count = min(limit, @waiting.size)
+  released = copy @waiting[..count]
+  @waiting.remove_range(0, count)
+  for wake_up in released { @groups.swap_remove(wake_up.group) }
+  released
+}
