@@ -12,3 +12,9 @@ pub const election = 3 * per_second
 
 // A leader sleeps after its group has been caught up for this long with no write.
 pub const idle = 30 * per_second
+
+// How often a server sends its liveness signal to each other server.
+pub const liveness = per_second
+
+// A server that's been silent for this long is suspected of having failed.
+pub const suspect = 4 * per_second
