@@ -1,0 +1,107 @@
+import ./wire { Append, Candidacy, Entry, Message, Payload, Sleep }
+
+// These tests play servers 1 and 2 to a real server 0. Server 1 leads the even groups of the ten,
+// and server 2 the odd ones.
+const config = Config { servers: 3, groups: 10, wake_limit: 2 }
+const sleep = Sleep { term: 1, log_size: 1 }
+
+fn Server.hear(edit self, from: ServerId, take payload: Payload, boot: Size = 0) {
+  @receive(Packet { from, to: 0, boot, payload })
+}
+
+// Returns the groups woken in each tick that woke any. Only the servers in `alive` send signals.
+fn Server.run(edit self, tick_count: Int, alive: [ServerId], reason: Reason) -> List<List<Size>> {
+  var batches = List<List<Size>>()
+  for _ in 0..tick_count {
+    for other in alive { @hear(other, :alive) }
+    woken = @tick()
+    expect woken.all(wake_up => wake_up.reason == reason)
+    if not woken.is_empty() { batches.push(woken.map(wake_up => wake_up.group)) }
+  }
+
+  batches
+}
+
+fn Server.queued(self) -> List<GroupId> { @replicas.keys().filter(group => @queue.has(group)) }
+
+fn first_append() -> Message {
+  append = Append { after: 0, after_term: 0, entries: [Entry { term: 1 }], committed: 0 }
+  Message { term: 1, body: :append(append) }
+}
+
+// Every group follows its leader, and those from `first_asleep` on are asleep.
+fn follower(first_asleep: GroupId = 0) -> Server {
+  var rng = random.new(1)
+  var server = Server.new(0, config, edit rng)
+  expect server.run(5, [1, 2], :first_start).size == 5
+  for group in 0..10 {
+    leader = 1 + group % 2
+    server.hear(leader, :raft(group, first_append()))
+    if group >= first_asleep { server.hear(leader, :sleep(group, sleep)) }
+  }
+
+  _ = server.take_packets()
+  server
+}
+
+test "groups are dealt round the servers" {
+  five = Config { ..config, servers: 5 }
+  expect five.members(0) == [0, 1, 2] and five.members(9) == [4, 0, 1]
+}
+
+test "with every group asleep, a server only sends one signal a second to each other server" {
+  var server = follower()
+  expect server.run(ticks.per_minute, [1, 2], :write).is_empty()
+  packets = server.take_packets()
+  expect packets.all(packet => packet.payload is :alive)
+  expect packets.count(packet => packet.to == 1) == 60 and packets.size == 120
+}
+
+test "a silent server's sleeping groups wake at the limited pace, and no others do" {
+  var server = follower()
+  expect server.run(ticks.suspect - 1, [2], :leader_suspected).is_empty()
+  expect server.run(3, [2], :leader_suspected) == [[0, 2], [4, 6], [8]]
+  expect server.replicas.all((group, replica) => (replica.mode is :awake) == (group % 2 == 0))
+}
+
+test "a restart that's too quick to be suspected still queues that server's groups" {
+  var server = follower()
+  server.hear(2, :alive, boot: 1)
+  expect server.queued() == [1, 3, 5, 7, 9]
+  expect server.run(3, [], :leader_restarted) == [[1, 3], [5, 7], [9]]
+}
+
+test "a sleep message from before the leader's restart is ignored" {
+  var server = follower(first_asleep: 1)
+  server.hear(1, :alive, boot: 1)
+  server.hear(1, :sleep(0, sleep), boot: 0)
+  expect server.replicas[0].mode is :awake
+}
+
+test "a sleep message that outlives its leader doesn't leave the group asleep" {
+  var server = follower(first_asleep: 1)
+  for _ in 0..ticks.suspect { _ = server.liveness.miss(1) }
+  server.hear(1, :sleep(0, sleep))
+  expect server.replicas[0].mode is :asleep
+  expect server.run(ticks.suspect, [2], :leader_suspected) == [[0, 2]]
+}
+
+test "a flood of messages wakes groups no faster than the limit" {
+  var server = follower()
+  candidacy = Candidacy { round: :real, log_size: 1, last_term: 1 }
+  for group in [9, 1, 9, 5] {
+    server.hear(1, :raft(GroupId(group), Message { term: 2, body: :ask_vote(candidacy) }))
+  }
+
+  expect server.replicas.all((_, replica) => replica.mode is :asleep)
+  expect server.run(2, [1, 2], :election) == [[9, 1], [5]]
+  expect server.take_packets().count(packet => packet.payload is :raft(_, _)) == 3
+}
+
+test "after its own restart, a server keeps its logs and wakes every group at the limited pace" {
+  var server = follower()
+  server.restart()
+  expect server.run(6, [1, 2], :own_restart) == [[0, 1], [2, 3], [4, 5], [6, 7], [8, 9]]
+  expect server.replicas.all((_, replica) => replica.node.log.committed == 1)
+  expect server.take_packets().all(packet => packet.boot == 1)
+}
