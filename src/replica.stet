@@ -67,10 +67,21 @@ pub fn Replica.receive(edit self, from: ServerId, message: Message, edit out: Ou
     return false
   }
 
-  // A late answer to a heartbeat, or anything from an older term, isn't worth waking for.
-  is_news = message.term > @node.term or (message.term == @node.term and message.body.is_request())
-  if is_news { @held[from] = message }
-  is_news
+  if not @is_worth_waking_for(message) { return false }
+  @held[from] = message
+  true
+}
+
+fn Replica.is_worth_waking_for(self, message: Message) -> Bool {
+  if message.term != @node.term { return message.term > @node.term }
+
+  // The liveness signal vouches for a sleeping follower's leader, so it would refuse a trial. If it
+  // woke and the leader didn't, it would soon miss the heartbeats, and unseat a healthy leader.
+  if message.body is :ask_vote(candidacy) and candidacy.round is :trial {
+    return not (@mode is :asleep and @node.role is :follower)
+  }
+
+  message.body.is_request()  // Answers to the last heartbeats may still be arriving.
 }
 
 // The message may have been delayed, so it only counts if it still describes this replica. One

@@ -138,6 +138,15 @@ test "a follower that misses the sleep message wakes the group, which keeps its 
   expect trio.replicas.all(replica => replica.node.leader == 0 and replica.node.term == 1)
 }
 
+test "a trial election that the sleeping leader doesn't hear can't unseat it" {
+  var trio = sleeping_trio()
+  trio.deaf = 0
+  trio.wake(2)
+  trio.run(until_asleep)
+  expect trio.modes() == [:asleep, :asleep, :awake]
+  expect trio.replicas.all(replica => replica.node.term == 1)
+}
+
 test "a delayed sleep message doesn't silence a newer term, even under the same leader" {
   var follower = copy awake_trio().replicas[1], out = Outbox { from: 1 }
   heartbeat = Append { after: 1, after_term: 1, entries: [], committed: 1 }

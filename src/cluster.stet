@@ -1,0 +1,90 @@
+// Runs the servers on the simulated network, a tick at a time, and makes them fail.
+import random
+import ./network { Faults, Network }
+import ./replica { Answer, Replica }
+import ./server { Config, Server }
+import ./tally { Tally }
+import ./wire { GroupId, ServerId, Write }
+
+pub type Failure =
+  | crash      // The server stops, and later restarts from its disk.
+  | partition  // The server runs on, and scooters can reach it, but other servers can't.
+
+pub type Cluster {
+  pub readonly config: Config,
+  pub readonly servers: List<Server>,
+  pub readonly is_up: List<Bool>,
+  pub readonly now: Size = 0,
+  pub readonly tally: Tally = Tally.new(),
+  pub network: Network,
+}
+
+pub fn Cluster.new(config: Config, faults: Faults, take rng: random.Rng) -> Cluster {
+  var servers = List<Server>()
+  for id in 0..config.servers { servers.push(Server.new(id, config, edit rng)) }
+  Cluster {
+    config,
+    servers,
+    is_up: List.filled(config.servers, true),
+    network: Network.new(config.servers, faults, rng),
+  }
+}
+
+pub fn Cluster.begin(edit self, failure: Failure, id: ServerId) {
+  match failure {
+    :crash => @is_up[id] = false
+    :partition => @network.cut_off(id)
+  }
+}
+
+pub fn Cluster.end(edit self, failure: Failure, id: ServerId) {
+  match failure {
+    :crash => {
+      @is_up[id] = true
+      @servers[id].restart()
+    }
+    :partition => @network.reconnect(id)
+  }
+}
+
+// Returns none if the server is down.
+pub fn Cluster.submit(edit self, id: ServerId, group: GroupId, write: Write) -> Answer? {
+  if @is_up[id] { @servers[id].submit(group, write) } else { none }
+}
+
+pub fn Cluster.tick(edit self) {
+  for packet in @network.tick() {
+    if @is_up[packet.to] { @servers[packet.to].receive(packet) }
+  }
+
+  for id, edit server in @servers {
+    if not @is_up[id] { continue }
+    uptime = server.uptime
+    @tally.count_wake_ups(server.tick(), uptime)
+    for packet in take server.take_packets() {
+      @tally.count_packet(packet.payload)
+      @network.send(packet)
+    }
+  }
+
+  @now += 1
+}
+
+pub fn Cluster.replica(self, id: ServerId, group: GroupId) -> read Replica {
+  @servers[id].replicas.get(group) else panic("only a group's members have a replica of it")
+}
+
+// A group is asleep if all its replicas on running servers are, and there's at least one.
+pub fn Cluster.is_asleep(self, group: GroupId) -> Bool {
+  running = @config.members(group).filter(id => @is_up[id])
+  not running.is_empty() and running.all(id => @replica(id, group).mode is :asleep)
+}
+
+pub fn Cluster.sleeping_groups(self) -> Size {
+  var count: Size = 0
+  for group in 0..@config.groups {
+    if @is_asleep(group) { count += 1 }
+  }
+
+  count
+}

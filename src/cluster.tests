@@ -1,0 +1,89 @@
+import ./ticks
+import ./wake_queue { Limit }
+
+fn Cluster.run(edit self, tick_count: Int) {
+  for _ in 0..tick_count { @tick() }
+}
+
+fn Cluster.led_by(self, id: ServerId) -> List<GroupId> {
+  @servers[id].replicas.filter((_, replica) => replica.node.role is :leader).keys()
+}
+
+fn Cluster.terms(self) -> List<Size> {
+  @servers.flat_map(server => server.replicas.map((_, replica) => replica.node.term))
+}
+
+const groups = 30
+const settle = 2 * ticks.per_minute
+
+fn sleeping_cluster(seed: Int, wake_limit: Limit = 2) -> Cluster {
+  var cluster = Cluster.new(Config { servers: 4, groups, wake_limit }, Faults {}, random.new(seed))
+  cluster.run(settle)
+  expect cluster.sleeping_groups() == groups
+  cluster
+}
+
+test "an idle cluster goes quiet, apart from a signal each way between each pair" (seed: u32) {
+  var cluster = sleeping_cluster(seed)
+  expect cluster.tally.woken(:first_start) == 3 * groups and cluster.tally.most_woken_at_once == 2
+  before = copy cluster.tally
+  cluster.run(ticks.per_minute)
+  expect cluster.tally.total_sent() - before.total_sent() == 60 * 4 * 3
+  expect cluster.tally.sent(:liveness) - before.sent(:liveness) == 60 * 4 * 3
+}
+
+test "a failure wakes just the groups that the server led, and they find new leaders" (seed: u32) {
+  var cluster = sleeping_cluster(seed)
+  failure = each(Failure.all)
+  led = cluster.led_by(0)
+  cluster.begin(failure, 0)
+  cluster.run(settle)
+  for group in 0..groups {
+    others = cluster.config.members(group).filter(id => id != 0)
+    expect others.all(id => (cluster.replica(id, group).mode is :awake) == led.has(group))
+    expect others.count(id => cluster.replica(id, group).node.role is :leader) == 1
+  }
+
+  if failure is :crash {
+    expect cluster.tally.woken(:leader_suspected) == 2 * led.size
+  }
+
+  cluster.end(failure, 0)
+  cluster.run(settle)
+  expect cluster.sleeping_groups() == groups and cluster.led_by(0).is_empty()
+}
+
+test "a restart that nobody had time to suspect leaves no group without a leader" (seed: u32) {
+  var cluster = sleeping_cluster(seed)
+  led = cluster.led_by(0)
+  cluster.begin(:crash, 0)
+  cluster.end(:crash, 0)
+  cluster.run(settle)
+  expect cluster.tally.woken(:leader_restarted) == 2 * led.size
+  expect cluster.tally.woken(:leader_suspected) == 0
+  expect [0, 1, 2, 3].sum(id => cluster.led_by(ServerId(id)).size) == groups
+  expect cluster.sleeping_groups() == groups
+}
+
+test "a gap in the signals that's shorter than the suspicion time wakes nothing" {
+  var cluster = sleeping_cluster(1)
+  terms = cluster.terms()
+  woken = cluster.tally.total_woken()
+  cluster.begin(:partition, 0)
+  cluster.run(2 * ticks.per_second)
+  cluster.end(:partition, 0)
+  cluster.run(settle)
+  expect cluster.tally.total_woken() == woken and cluster.terms() == terms
+}
+
+test "groups go back to sleep even if the queue takes longer than the idle time" {
+  set_time_limit(120s)
+  config = Config { servers: 3, groups: 2 * ticks.idle, wake_limit: 1 }
+  var cluster = Cluster.new(config, Faults {}, random.new(1))
+  cluster.run(settle)
+  cluster.begin(:crash, 0)
+  cluster.end(:crash, 0)
+  cluster.run(3 * settle)
+  expect cluster.tally.most_woken_at_once == 1 and cluster.tally.longest_queue_wait > ticks.idle
+  expect cluster.sleeping_groups() == config.groups
+}
