@@ -18,3 +18,6 @@ pub const liveness = per_second
 
 // A server that's been silent for this long is suspected of having failed.
 pub const suspect = 4 * per_second
+
+// How long a scooter waits for one server to commit a write before it tries the next.
+pub const patience = 5 * per_second

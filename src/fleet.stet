@@ -1,0 +1,84 @@
+// The scooters. Each sends its writes one at a time, and repeats each until it's committed.
+import ./cluster { Cluster }
+import ./server { Config }
+import ./ticks
+import ./wire { Entry, Event, GroupId, ServerId, Write }
+
+data Made { write: Write, at: Size }
+
+type Scooter {
+  members: List<ServerId>,
+  target: Size = 0,  // The position in `members` of the server to try next.
+  waited: Size = 0,
+  made: List<Made> = [],
+  confirmed: Size = 0,  // How many of those it's been told are committed.
+}
+
+// Scooter n writes to group n.
+pub type Fleet {
+  scooters: List<Scooter>,
+  pub readonly latencies: List<Int> = [],  // For each confirmed write, the ticks that it took.
+}
+
+pub fn Fleet.new(config: Config) -> Fleet {
+  Fleet { scooters: List.filled_by(config.groups, id => Scooter { members: config.members(id) }) }
+}
+
+pub fn Fleet.record(edit self, id: GroupId, event: Event, now: Size) {
+  edit scooter = @scooters[id]
+  write = Write { number: scooter.made.size + 1, event }
+  scooter.made.push(Made { write, at: now })
+}
+
+pub fn Fleet.unconfirmed(self) -> Int {
+  @scooters.sum(scooter => scooter.made.size - scooter.confirmed)
+}
+
+pub fn Fleet.tick(edit self, edit cluster: Cluster) {
+  for id, edit scooter in @scooters {
+    made = scooter.made.get(scooter.confirmed) else continue
+    answer = cluster.submit(scooter.members[scooter.target], id, made.write)
+    match answer else :not_leader(none) {
+      :committed => {
+        @latencies.push(cluster.now - made.at)
+        scooter.confirmed += 1
+        scooter.waited = 0
+      }
+      :replicating | :needs_waking => {
+        scooter.waited += 1
+        if scooter.waited >= ticks.patience { scooter.turn_to(none) }
+      }
+      :not_leader(leader) => scooter.turn_to(leader)
+    }
+  }
+}
+
+// With no leader to go to, it tries the next member.
+fn Scooter.turn_to(edit self, leader: ServerId?) {
+  @waited = 0
+  @target = match leader {
+    some(server) => @members.find(server) else panic("a group's leader is one of its members")
+    none => (@target + 1) % @members.size
+  }
+}
+
+// Returns the first scooter whose replicas have lost, repeated or reordered a write, if any has.
+pub fn Fleet.find_damaged_log(self, cluster: Cluster) -> GroupId? {
+  for id, scooter in @scooters {
+    made = scooter.made.map(each_made => each_made.write)
+    var holders = 0
+    for server in scooter.members {
+      log = cluster.replica(server, id).node.log
+      if not is_prefix(writes_in(log.entries[..log.committed]), made) { return id }
+      if is_prefix(made[..scooter.confirmed], writes_in(log.entries)) { holders += 1 }
+    }
+
+    if 2 * holders <= scooter.members.size { return id }
+  }
+
+  none
+}
+
+fn writes_in(entries: [Entry]) -> List<Write> { entries.filter_map(entry => entry.write) }
+
+fn is_prefix(part: [Write], whole: [Write]) -> Bool { whole.first_items(part.size) == part }

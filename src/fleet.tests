@@ -1,0 +1,64 @@
+import random
+import ./network { Faults }
+
+const config = Config { servers: 3, groups: 6, wake_limit: 1 }
+
+fn run(edit fleet: Fleet, edit cluster: Cluster, tick_count: Int) {
+  for _ in 0..tick_count {
+    fleet.tick(edit cluster)
+    cluster.tick()
+  }
+}
+
+fn parked(seed: Int) -> (Fleet, Cluster) {
+  var fleet = Fleet.new(config), cluster = Cluster.new(config, Faults {}, random.new(seed))
+  run(edit fleet, edit cluster, ticks.per_minute)
+  expect cluster.sleeping_groups() == 6
+  (fleet, cluster)
+}
+
+test "a write wakes only its own group, and commits within two seconds" (seed: u32) {
+  var (fleet, cluster) = parked(seed)
+  fleet.record(4, :unlock, cluster.now)
+  run(edit fleet, edit cluster, 2 * ticks.per_second + 1)
+  expect fleet.unconfirmed() == 0 and fleet.latencies.size == 1
+  expect cluster.sleeping_groups() == 5 and not cluster.is_asleep(4)
+  expect cluster.tally.woken(:write) == 1 and cluster.tally.woken(:leader_message) == 2
+}
+
+test "every scooter writes at once, just as a server fails, and all commit" (seed: u32) {
+  var (fleet, cluster) = parked(seed)
+  cluster.begin(each(:crash, :partition), 0)
+  for id in 0..6 {
+    for event in Event.all { fleet.record(id, event, cluster.now) }
+  }
+
+  run(edit fleet, edit cluster, ticks.per_minute)
+  expect fleet.unconfirmed() == 0 and fleet.latencies.size == 18
+  expect fleet.find_damaged_log(cluster) is none
+}
+
+test "without a majority, a write waits" {
+  var (fleet, cluster) = parked(1)
+  for id in 0..2 { cluster.begin(:crash, id) }
+  fleet.record(0, :unlock, cluster.now)
+  run(edit fleet, edit cluster, ticks.per_minute)
+  expect fleet.unconfirmed() == 1
+
+  cluster.end(:crash, 0)
+  run(edit fleet, edit cluster, ticks.per_minute)
+  expect fleet.unconfirmed() == 0
+}
+
+test "the audit notices a write that's lost, and one that the scooter never made" {
+  var (fleet, cluster) = parked(1)
+  before_the_write = copy cluster
+  fleet.record(2, :unlock, cluster.now)
+  run(edit fleet, edit cluster, ticks.patience)
+  expect fleet.find_damaged_log(cluster) is none
+  expect fleet.find_damaged_log(before_the_write) == 2
+
+  fleet.scooters[2].made[0].write.event = :lock
+  fleet.scooters[2].confirmed = 0
+  expect fleet.find_damaged_log(cluster) == 2
+}
