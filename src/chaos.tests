@@ -1,0 +1,174 @@
+// Random writes, crashes and partitions on a bad network. After every tick, an observer who can see
+// all the servers checks the rules in NOTES.md, without asking the code for its own opinion.
+import random
+import ./cluster { Cluster, Failure }
+import ./fleet { Fleet }
+import ./network { Faults }
+import ./replica { Replica }
+import ./server { Config }
+import ./ticks
+import ./wire { Entry, GroupId, ServerId, Term }
+
+type World {
+  cluster: Cluster,
+  fleet: Fleet,
+  failures: List<Failure?>,
+  crashed_at: List<Size>,
+  awake: Set<(ServerId, GroupId)> = Set(),  // As of the last tick.
+  leaders: Map<(GroupId, Term), ServerId> = Map(),
+  histories: List<List<Entry>>,  // For each group, every entry that anyone has ever committed.
+}
+
+fn World.new(config: Config, faults: Faults, seed: Int) -> World {
+  World {
+    cluster: Cluster.new(config, faults, random.new(seed)),
+    fleet: Fleet.new(config),
+    failures: List.filled(config.servers, none),
+    crashed_at: List.filled(config.servers, Size(0)),
+    histories: List.filled(config.groups, List<Entry>()),
+  }
+}
+
+fn World.break_server(edit self, id: ServerId, failure: Failure) {
+  @mend_server(id)
+  @cluster.begin(failure, id)
+  @failures[id] = failure
+  @crashed_at[id] = @cluster.now
+}
+
+fn World.mend_server(edit self, id: ServerId) {
+  if @failures[id].take() is some(failure) {
+    @cluster.end(failure, id)
+    if failure is :crash { @awake.retain(pair => pair.0 != id) }
+  }
+}
+
+fn World.run(edit self, tick_count: Int) {
+  for _ in 0..tick_count {
+    @fleet.tick(edit @cluster)
+    @cluster.tick()
+    @check_pace()
+    for server in @cluster.servers {
+      for group, replica in server.replicas {
+        node = replica.node
+        if node.role is :leader {
+          expect @leaders.get_or_insert((group, node.term), server.id) == server.id
+        }
+
+        check_history(edit @histories[group], node.log.entries[..node.log.committed])
+        if replica.mode is :asleep { @check_sleeper(replica) }
+      }
+    }
+  }
+}
+
+fn check_history(edit history: List<Entry>, committed: [Entry]) {
+  if committed.size > history.size { history.extend(committed[history.size..]) }
+  expect committed == history[..committed.size]
+}
+
+fn World.check_pace(edit self) {
+  var awake = Set<(ServerId, GroupId)>()
+  for server in @cluster.servers {
+    var woken = 0
+    for group, replica in server.replicas {
+      if replica.mode is not :awake { continue }
+      awake.add((server.id, group))
+      if not @awake.has((server.id, group)) { woken += 1 }
+    }
+
+    expect woken <= @cluster.config.wake_limit
+  }
+
+  @awake = awake
+}
+
+// By this long after a crash, the last of the server's packets has arrived, and been followed by
+// enough silence to raise suspicion.
+const noticed = 20 * ticks.per_second
+
+fn World.check_sleeper(self, sleeper: Replica) {
+  node = sleeper.node
+  expect node.log.committed == node.log.entries.size
+
+  // It sleeps in the term of the leader that told it to, and every member has all its entries.
+  leader = node.leader else panic("a sleeper has a leader")
+  expect @leaders.get((node.group, node.term)) == leader and node.log.last_term() == node.term
+  for member in @cluster.config.members(node.group) {
+    entries = @cluster.replica(member, node.group).node.log.entries
+    expect entries.first_items(node.log.entries.size) == node.log.entries[..]
+  }
+
+  is_long_gone = @failures[leader] is not none and @cluster.now > @crashed_at[leader] + noticed
+  if is_long_gone and leader != node.id and @cluster.is_up[node.id] {
+    expect @cluster.servers[node.id].queue.has(node.group)
+  }
+}
+
+// Once the faults stop, everything commits, and all goes quiet under one leader for each group.
+fn World.expect_recovery(edit self) {
+  config = @cluster.config
+  for id in 0..config.servers { @mend_server(id) }
+  @cluster.network.faults = Faults {}
+  @run(3 * ticks.per_minute)
+  expect @fleet.unconfirmed() == 0 and @fleet.find_damaged_log(@cluster) is none
+  for group in 0..config.groups {
+    replicas = config.members(group).map(id => @cluster.replica(id, group))
+    expect replicas.count(replica => replica.node.role is :leader) == 1
+    expect replicas.all(replica => replica.mode is :asleep)
+    expect replicas.all(replica => replica.node.log.entries == @histories[group])
+  }
+}
+
+table Weather | faults: Faults {
+  clear       | Faults {}
+  lossy       | Faults { loss: 15 }
+  late        | Faults { late: 30, repeat: 30 }
+  storm       | Faults { loss: 30, late: 30, repeat: 30 }
+}
+
+test "the rules hold through any faults, and the cluster recovers" (seed: u32, weather: Weather) {
+  set_time_limit(120s)
+  var rng = random.stream(seed, 1)
+  servers = 3 + rng.below(3)
+  replicas = 2 + rng.below(servers - 1)
+  config = Config { servers, groups: 6, replicas, wake_limit: 1 + rng.below(2) }
+  var world = World.new(config, weather.faults, seed)
+  for _ in 0..60 {
+    id = rng.below(servers)
+    match rng.below(8) {
+      0 => world.break_server(id, :crash)
+      1 => world.break_server(id, :partition)
+      2 | 3 => world.fleet.record(rng.below(6), :position, world.cluster.now)
+      else => world.mend_server(id)
+    }
+
+    // Short steps make events collide, and long ones leave time to fall asleep.
+    longest = if rng.chance(0.5) { ticks.per_second } else { 2 * ticks.idle }
+    world.run(rng.below(longest))
+  }
+
+  world.expect_recovery()
+}
+
+test "a leader fails just as it sends its sleep messages, which arrive late" (seed: u32) {
+  set_time_limit(120s)
+  var world = World.new(Config { servers: 3, groups: 1, wake_limit: 1 }, Faults {}, seed)
+  world.run(ticks.idle)
+  world.cluster.network.faults = Faults { late: 100, repeat: 100 }
+  while world.cluster.tally.sent(:sleep) == 0 { world.run(1) }
+  world.cluster.network.faults = Faults {}
+  leader = world.cluster.servers.find_where(server => {
+    server.replicas[0].mode is :asleep and server.replicas[0].node.role is :leader
+  })
+
+  world.break_server(leader else panic("the sender is asleep"), :crash)
+
+  // No write comes to the rescue: the followers have to notice by themselves.
+  world.run(ticks.per_minute)
+  expect world.cluster.servers.any(server => {
+    server.id != leader and server.replicas[0].node.role is :leader
+  })
+
+  world.expect_recovery()
+}
