@@ -153,7 +153,13 @@ fn Node.has_live_leader(self) -> Bool {
 fn Node.consider_vote(edit self, from: ServerId, candidacy: Candidacy, edit out: Outbox) {
   if (candidacy.last_term, candidacy.log_size) < (@log.last_term(), @log.size()) { return }
   match candidacy.round {
-    :trial => if @has_live_leader() { return }
+    :trial => {
+      if @has_live_leader() { return }
+
+      // Two members that both passed their trials would split the vote, so one gives way.
+      if @role is :candidate(:trial) and from < @id { @role = :follower }
+      @forget_leader()
+    }
     :real => {
       if @voted_for is some(chosen) and chosen != from { return }
       @voted_for = from

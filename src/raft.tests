@@ -77,6 +77,12 @@ test "a group elects one leader, and keeps it" (seed: u32) {
   expect group.nodes.all(node => node.leader == leader and node.term == term)
 }
 
+test "two members that call elections together don't keep splitting the vote" {
+  var group = Group.new(2, 3282792370)
+  group.run(settle)
+  expect group.nodes[group.leader()].term == 1
+}
+
 test "a leader that's cut off is replaced, and follows when it returns" (seed: u32) {
   var group = Group.new(3, seed)
   group.run(settle)
