@@ -1,0 +1,110 @@
+// Draws a day's rides and outages from a seed. The plan doesn't depend on how the cluster responds,
+// so the same day can be run with sleep and without.
+import random
+import ./cluster { Failure }
+import ./ticks
+import ./wire { Event, GroupId, ServerId }
+
+pub data Demand {
+  length: Size,
+  scooters: Size,
+  servers: Size,
+  rides: Size,
+  crashes: Size,
+  partitions: Size,
+} where length >= 1
+
+// A scooter's ride or a server's outage. The end may be after the end of the run.
+pub data Span { who: Size, start: Size, end: Size }
+pub data Outage { failure: Failure, span: Span }
+
+pub type Action = write(GroupId, Event) | begin(Failure, ServerId) | end(Failure, ServerId)
+pub data Step { at: Size, action: Action }
+
+// Both lists are in order of their starts.
+pub data Plan { length: Size, rides: List<Span>, outages: List<Outage> }
+
+// The relative number of rides that begin in each hour, from midnight.
+const rides_by_hour = [
+  2, 1, 1, 1, 1, 2, 5, 12, 18, 10, 7, 8, 11, 10, 8, 9, 13, 20, 17, 12, 9, 7, 5, 3,
+]
+
+const busiest_hour = 20
+
+const shortest_ride = 3 * ticks.per_minute
+const longest_ride = 25 * ticks.per_minute
+const between_positions = 15 * ticks.per_second
+const longest_blip = 3 * ticks.per_second
+const longest_outage = 10 * ticks.per_minute
+
+// A ride is left out if every scooter is taken, and an outage if every server already has one.
+pub fn Plan.draw(demand: Demand, edit rng: random.Rng) -> Plan {
+  var ride_starts = List<Size>()
+  for _ in 0..demand.rides { ride_starts.push(draw_ride_start(demand.length, edit rng)) }
+  var rides = List<Span>(), scooters = Pool.new(demand.scooters)
+  for start in ride_starts.sorted() {
+    length = rng.between(shortest_ride, longest_ride)
+    if scooters.book(start, length, edit rng) is some(ride) { rides.push(ride) }
+  }
+
+  var failures = List<(Size, Failure)>()
+  for _ in 0..demand.crashes { failures.push((rng.below(demand.length), :crash)) }
+  for _ in 0..demand.partitions { failures.push((rng.below(demand.length), :partition)) }
+  var outages = List<Outage>(), servers = Pool.new(demand.servers)
+  for (start, failure) in failures.sorted_by(pair => pair.0) {
+    // One in three is too short to be suspected.
+    longest = if rng.below(3) == 0 { longest_blip } else { longest_outage }
+    length = rng.between(ticks.per_second, longest)
+    span = servers.book(start, length, edit rng) else continue
+    outages.push(Outage { failure, span })
+  }
+
+  Plan { length: demand.length, rides, outages }
+}
+
+// Everything that happens before the run ends, in order.
+pub fn Plan.steps(self) -> List<Step> {
+  var steps = List<Step>()
+  for ride in @rides {
+    steps.push(Step { at: ride.start, action: :write(ride.who, :unlock) })
+    for at in ride.start + between_positions..ride.end by between_positions {
+      steps.push(Step { at, action: :write(ride.who, :position) })
+    }
+
+    steps.push(Step { at: ride.end, action: :write(ride.who, :lock) })
+  }
+
+  for outage in @outages {
+    steps.push(Step { at: outage.span.start, action: :begin(outage.failure, outage.span.who) })
+    steps.push(Step { at: outage.span.end, action: :end(outage.failure, outage.span.who) })
+  }
+
+  steps.retain(step => step.at < @length)
+  steps.sort_by_int(step => step.at)
+  steps
+}
+
+fn draw_ride_start(length: Size, edit rng: random.Rng) -> Size {
+  loop {
+    start = rng.below(length)
+    if rng.below(busiest_hour) < rides_by_hour[start / ticks.per_hour % 24] { return start }
+  }
+}
+
+// Scooters or servers, each of which can be in one span at a time.
+type Pool { free_from: List<Size> }
+
+fn Pool.new(count: Size) -> Pool { Pool { free_from: List.filled(count, Size(0)) } }
+
+// Picks a free one at random. Bookings have to be made in order of their starts.
+fn Pool.book(edit self, start: Size, length: Size, edit rng: random.Rng) -> Span? {
+  var free = List<Size>()
+  for who, free_from in @free_from {
+    if free_from <= start { free.push(who) }
+  }
+
+  who = try rng.choice(free)
+  end = start + length
+  @free_from[who] = end + 1
+  Span { who, start, end }
+}

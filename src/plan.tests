@@ -1,0 +1,50 @@
+const day = Demand {
+  length: 24 * ticks.per_hour,
+  scooters: 300,
+  servers: 5,
+  rides: 1000,
+  crashes: 6,
+  partitions: 2,
+}
+
+fn drawn(demand: Demand, seed: Int) -> Plan {
+  var rng = random.new(seed)
+  Plan.draw(demand, edit rng)
+}
+
+fn never_overlap(spans: [Span]) -> Bool {
+  every i in 0..spans.size {
+    spans[..i].all(earlier => earlier.who != spans[i].who or earlier.end < spans[i].start)
+  }
+}
+
+test "a day has what was asked for, with rush hours, and is the same for the same seed" {
+  plan = drawn(day, 1)
+  expect plan.rides.size == 1000 and plan.outages.size == 8
+  expect plan.outages.count(outage => outage.failure is :crash) == 6
+  hours = plan.rides.map(ride => ride.start / ticks.per_hour)
+  expect hours.count(hour => hour == 17) > 5 * hours.count(hour => hour == 3)
+  expect plan == drawn(day, 1) and plan != drawn(day, 2)
+}
+
+test "nothing is booked twice, even when demand can't be met" (seed: u32) {
+  crowded = Demand { ..day, length: ticks.per_hour, scooters: 3, rides: 100, crashes: 100 }
+  plan = drawn(crowded, seed)
+  expect 3 <= plan.rides.size < 100 and never_overlap(plan.rides)
+  expect never_overlap(plan.outages.map(outage => outage.span))
+}
+
+test "a ride reports its position every 15 seconds, and steps after the end are left out" {
+  plan = Plan {
+    length: 200,
+    rides: [Span { who: 7, start: 10, end: 160 }],
+    outages: [Outage { failure: :crash, span: Span { who: 1, start: 50, end: 200 } }],
+  }
+
+  expect plan.steps() == [
+    Step { at: 10, action: :write(7, :unlock) },
+    Step { at: 50, action: :begin(:crash, 1) },
+    Step { at: 85, action: :write(7, :position) },
+    Step { at: 160, action: :write(7, :lock) },
+  ]
+}
