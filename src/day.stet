@@ -1,0 +1,62 @@
+// Plays a plan on a cluster, and keeps what the report needs.
+import random
+import ./cluster { Cluster }
+import ./fleet { Fleet }
+import ./network { Faults }
+import ./plan { Plan }
+import ./server { Config }
+import ./tally { Tally }
+import ./ticks
+import ./wire { GroupId }
+
+// An hour of the run, or the part of one that it ends with. Groups are counted once a minute.
+pub data Hour { samples: Int = 0, sleeping: Int = 0, wake_ups: Int = 0, messages: Int = 0 }
+
+pub data Outcome {
+  tally: Tally,
+  hours: List<Hour>,
+  latencies: List<Int>,  // In order, quickest first.
+  unconfirmed: Int,
+  damaged_log: GroupId?,
+}
+
+pub fn play(plan: Plan, config: Config, faults: Faults, take rng: random.Rng) -> Outcome {
+  var cluster = Cluster.new(config, faults, rng), fleet = Fleet.new(config)
+  var steps = Deque.of(plan.steps()), hours = List<Hour>()
+  while cluster.now < plan.length {
+    end = min(cluster.now + ticks.per_hour, plan.length)
+    wake_ups_before = cluster.tally.total_woken()
+    messages_before = cluster.tally.total_sent()
+    var hour = Hour {}
+    for now in cluster.now..end {
+      while steps.first() is some(step) and step.at == now {
+        match step.action {
+          :write(scooter, event) => fleet.record(scooter, event, now)
+          :begin(failure, server) => cluster.begin(failure, server)
+          :end(failure, server) => cluster.end(failure, server)
+        }
+
+        steps.pop_front()
+      }
+
+      fleet.tick(edit cluster)
+      cluster.tick()
+      if cluster.now % ticks.per_minute == 0 or cluster.now == end {
+        hour.samples += 1
+        hour.sleeping += cluster.sleeping_groups()
+      }
+    }
+
+    hour.wake_ups = cluster.tally.total_woken() - wake_ups_before
+    hour.messages = cluster.tally.total_sent() - messages_before
+    hours.push(hour)
+  }
+
+  Outcome {
+    tally: cluster.tally,
+    hours,
+    latencies: fleet.latencies.sorted(),
+    unconfirmed: fleet.unconfirmed(),
+    damaged_log: fleet.find_damaged_log(cluster),
+  }
+}

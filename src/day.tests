@@ -1,0 +1,32 @@
+import ./plan { Outage, Span }
+
+const config = Config { servers: 3, groups: 4, wake_limit: 2 }
+
+// One ride of 5 minutes, with a crash in the middle of it, and then an hour with nothing to do.
+const quiet_plan = Plan {
+  length: 70 * ticks.per_minute,
+  rides: [Span { who: 1, start: 2 * ticks.per_minute, end: 7 * ticks.per_minute }],
+  outages: [
+    Outage {
+      failure: :crash,
+      span: Span { who: 0, start: 3 * ticks.per_minute, end: 4 * ticks.per_minute },
+    },
+  ],
+}
+
+test "a plan's writes all commit, and its idle time costs only liveness signals" {
+  outcome = play(quiet_plan, config, Faults {}, random.new(1))
+  expect outcome.latencies.size == 21 and outcome.unconfirmed == 0 and outcome.damaged_log is none
+  expect outcome.tally.woken(:own_restart) == 4 and outcome.tally.woken(:write) == 1
+  expect outcome.hours.size == 2 and outcome.hours[0].samples == 60
+  expect outcome.hours[1] == Hour { samples: 10, sleeping: 40, wake_ups: 0, messages: 600 * 6 }
+  expect outcome.hours.sum(hour => hour.messages) == outcome.tally.total_sent()
+}
+
+test "without sleep, the same writes commit, and every group keeps up its heartbeats" {
+  outcome = play(quiet_plan, Config { ..config, may_sleep: false }, Faults {}, random.new(1))
+  expect outcome.latencies.size == 21 and outcome.tally.sent(:sleep) == 0
+
+  // Each second has 6 signals, and for each group 2 heartbeats and their 2 answers.
+  expect outcome.hours[1] == Hour { samples: 10, messages: 600 * (6 + 4 * 4) }
+}
