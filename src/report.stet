@@ -1,0 +1,124 @@
+// Turns the outcome of a day into text.
+import unicode
+import ./day { Hour, Outcome }
+import ./plan { Outage, Plan }
+import ./server { Config }
+import ./tally { Tally, Traffic }
+import ./ticks
+import ./wake_queue { Reason }
+
+const bar_width = 25
+
+// `baseline` is the same day with no sleep, if that was run.
+pub fn render(plan: Plan, config: Config, outcome: Outcome, baseline: Outcome?) -> Text {
+  var sections: List<Text> = [heading(plan, config), timeline(outcome.hours, config.groups)]
+  if not plan.outages.is_empty() { sections.push(outages(plan.outages)) }
+  sections.push(wake_ups(outcome.tally, config))
+  sections.push(messages(outcome.tally, baseline?.tally))
+  sections.push(writes(outcome, baseline))
+  sections.join("\n")
+}
+
+fn heading(plan: Plan, config: Config) -> Text {
+  scooters = config.groups.with_noun("scooter", "scooters")
+  rides = plan.rides.size.with_noun("ride", "rides")
+  "Simulated {clock(plan.length)} with {scooters} and {rides}, "
+    + "on {config.servers} servers with {config.replicas} replicas of each log.\n"
+}
+
+fn timeline(hours: [Hour], groups: Int) -> Text {
+  var rows: List<List<Text>> = [["Hour", "Groups awake", "", "Wake-ups", "Messages"]]
+  for index, hour in hours {
+    total = hour.samples * groups
+    awake = total - hour.sleeping
+    bar = "#".repeat((bar_width * awake).ceil_div(total)).pad_end(bar_width, '.')
+    counts = [hour.wake_ups.with_commas(), hour.messages.with_commas()]
+    rows.push(["{index.zero_pad(2)}:00", bar, percent(awake, total), counts[0], counts[1]])
+  }
+
+  unicode.format_table(rows, [:left, :left, :right, :right, :right])
+}
+
+fn outages(all: [Outage]) -> Text {
+  var rows: List<List<Text>> = [["Outage", "Server", "At", "For"]]
+  for outage in all {
+    span = outage.span
+    rows.push([
+      outage.failure.name,
+      "{span.who}",
+      clock(span.start),
+      seconds(span.end - span.start),
+    ])
+  }
+
+  unicode.format_table(rows, [:left, :right, :right, :right])
+}
+
+fn wake_ups(tally: Tally, config: Config) -> Text {
+  var rows: List<List<Text>> = [["Wake-up reason", "Replicas woken"]]
+  for reason in Reason.all { rows.push([reason.label, tally.woken(reason).with_commas()]) }
+  rows.push(["total", tally.total_woken().with_commas()])
+  unicode.format_table(rows, [:left, :right])
+    + "Most by one server in one tick: {tally.most_woken_at_once} (the limit is {config.wake_limit}). "
+    + "Longest wait in a queue: {seconds(tally.longest_queue_wait)}.\n"
+}
+
+fn messages(tally: Tally, baseline: Tally?) -> Text {
+  var rows: List<List<Text>> = [["Messages"]]
+  for kind in Traffic.all { rows.push([kind.label]) }
+  rows.push(["total"])
+  add_column(edit rows, "With sleep", message_counts(tally))
+  awake = baseline else return figures(rows)
+
+  add_column(edit rows, "Always awake", message_counts(awake))
+  saved = awake.total_sent() - tally.total_sent()
+  verb = if saved >= 0 { "saved" } else { "added" }
+  share = percent(saved.abs(), awake.total_sent())
+  figures(rows) + "Sleep {verb} {saved.abs().with_commas()} messages ({share}).\n"
+}
+
+fn message_counts(tally: Tally) -> List<Text> {
+  Traffic.all.map(kind => tally.sent(kind).with_commas()) + [tally.total_sent().with_commas()]
+}
+
+fn writes(outcome: Outcome, baseline: Outcome?) -> Text {
+  var rows: List<List<Text>> = [
+    ["Writes"],
+    ["committed"],
+    ["waiting at the end"],
+    ["median time"],
+    ["slowest time"],
+    ["audit of the logs"],
+  ]
+  add_column(edit rows, "With sleep", write_figures(outcome))
+  if baseline is some(awake) { add_column(edit rows, "Always awake", write_figures(awake)) }
+  figures(rows)
+}
+
+fn write_figures(outcome: Outcome) -> List<Text> {
+  latencies = outcome.latencies
+  [
+    latencies.size.with_commas(),
+    outcome.unconfirmed.with_commas(),
+    latencies.get(latencies.size / 2).map(median => seconds(median)) else "-",
+    latencies.last().map(slowest => seconds(slowest)) else "-",
+    outcome.damaged_log.map(scooter => "FAILED for scooter {scooter}") else "passed",
+  ]
+}
+
+fn add_column(edit rows: List<List<Text>>, title: Str, cells: [Text]) {
+  rows[0].push(title)
+  for index, cell in cells { rows[index + 1].push(cell) }
+}
+
+fn figures(rows: [List<Text>]) -> Text { unicode.format_table(rows, [:left, :right, :right]) }
+
+fn percent(part: Int, whole: Int) -> Text { "{(100.0 * F64(part) / F64(whole)).to_fixed(1)}%" }
+
+fn seconds(tick_count: Int) -> Text { "{(F64(tick_count) / F64(ticks.per_second)).to_fixed(1)} s" }
+
+fn clock(tick_count: Int) -> Text {
+  hours = tick_count / ticks.per_hour
+  minutes = tick_count / ticks.per_minute % 60
+  "{hours.zero_pad(2)}:{minutes.zero_pad(2)}:{(tick_count / ticks.per_second % 60).zero_pad(2)}"
+}

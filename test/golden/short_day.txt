@@ -1,0 +1,37 @@
+Simulated 00:20:00 with 6 scooters and 2 rides, on 3 servers with 3 replicas of each log.
+
+Hour   Groups awake                      Wake-ups  Messages
+00:00  #################........  64.2%        43    20,236
+
+Outage     Server        At      For
+crash           1  00:10:06  129.6 s
+crash           2  00:10:14  574.2 s
+partition       0  00:19:03    2.4 s
+
+Wake-up reason             Replicas woken
+a scooter's write                       2
+a message from the leader               4
+a call for an election                  1
+leader's server suspected               6
+leader's server restarted               0
+own server restarted                   12
+first start                            18
+total                                  43
+Most by one server in one tick: 2 (the limit is 2). Longest wait in a queue: 0.4 s.
+
+Messages          With sleep  Always awake
+heartbeats             5,776        11,361
+log entries            2,944         2,643
+acknowledgments        5,462        10,241
+elections                248           202
+sleep messages            12             0
+liveness signals       5,794         5,794
+total                 20,236        30,241
+Sleep saved 10,005 messages (33.1%).
+
+Writes              With sleep  Always awake
+committed                   98            98
+waiting at the end           0             0
+median time              0.8 s         0.8 s
+slowest time           111.6 s       111.6 s
+audit of the logs       passed        passed
