@@ -24,20 +24,31 @@ pub type Replica {
   // ones is no worse than the network losing them.
   held: Map<ServerId, Message> = Map(),
 }
+  // Nothing sleeps with an uncommitted entry.
+  claim if @mode is :asleep { @node.log.committed == @node.log.entries.size }
+
+  // A leader only sleeps once every follower has acknowledged all of its log.
+  claim if @mode is :asleep and @node.role is :leader {
+    every peer in @node.peers { peer.matched == @node.log.entries.size }
+  }
 
 pub fn Replica.new(take node: Node, may_sleep: Bool) -> Replica { Replica { node, may_sleep } }
 
 pub fn Replica.sleeps_under(self, leader: ServerId) -> Bool {
-  @mode is :asleep and @node.leader == leader
+  @mode is :asleep and @node.role is not :leader and @node.leader == leader
 }
 
 pub fn Replica.restart(edit self) {
+  claim @mode is :unstarted
+
   @mode = :unstarted
   @node.restart()
   @held.clear()
 }
 
 pub fn Replica.wake(edit self, is_leader_lost: Bool, edit out: Outbox) {
+  claim @mode is :awake
+
   @mode = :awake
   @idle_ticks = 0
   if is_leader_lost { @node.forget_leader() }
@@ -47,6 +58,11 @@ pub fn Replica.wake(edit self, is_leader_lost: Bool, edit out: Outbox) {
 }
 
 pub fn Replica.tick(edit self, edit out: Outbox) {
+  claim if old @mode is not :awake { identical(self, old self) and out == old out }
+
+  // Only a leader decides to sleep.
+  claim if @mode != old @mode { @mode is :asleep and @node.role is :leader }
+
   if @mode is not :awake { return }
   @idle_ticks = if @may_sleep and @node.is_caught_up() { @idle_ticks + 1 } else { 0 }
 
@@ -62,6 +78,14 @@ pub fn Replica.tick(edit self, edit out: Outbox) {
 
 // Returns true if the message has been held, and the replica needs waking to deal with it.
 pub fn Replica.receive(edit self, from: ServerId, message: Message, edit out: Outbox) -> Bool {
+  claim @mode == old @mode
+  claim if @mode is not :awake { identical(@node, old @node) and out == old out }
+
+  // A sleeper never ignores a newer term.
+  claim if @mode is not :awake and message.term > @node.term {
+    result and @held.get(from) == message
+  }
+
   if @mode is :awake {
     @node.receive(from, message, edit out)
     return false
@@ -87,6 +111,15 @@ fn Replica.is_worth_waking_for(self, message: Message) -> Bool {
 // The message may have been delayed, so it only counts if it still describes this replica. One
 // that's lost or ignored does no harm: the follower's call for an election wakes the leader.
 pub fn Replica.receive_sleep(edit self, from: ServerId, sleep: Sleep) {
+  // A message from an older term, or from before the latest entry, changes nothing.
+  claim if sleep.term < old @node.term or sleep.log_size < old @node.log.entries.size {
+    identical(self, old self)
+  }
+
+  // Whatever the message, the most that it can do is put its sender's follower to sleep.
+  claim identical(self, old self) or (old @mode is :awake and @sleeps_under(from))
+  claim @node.term == old @node.term and @node.log.entries == old @node.log.entries
+
   is_from_leader = @node.role is :follower and @node.leader == from and @node.term == sleep.term
   has_same_log = @node.log.size() == sleep.log_size and @node.log.last_term() == sleep.term
   if @mode is :awake and is_from_leader and has_same_log {
@@ -96,6 +129,9 @@ pub fn Replica.receive_sleep(edit self, from: ServerId, sleep: Sleep) {
 }
 
 pub fn Replica.submit(edit self, write: Write, edit out: Outbox) -> Answer {
+  claim @mode == old @mode
+  claim if @mode is not :awake { identical(self, old self) and out == old out }
+
   if @node.log.has_committed(write) { return :committed }
   if @node.role is not :leader { return :not_leader(@node.leader) }
   if @mode is not :awake { return :needs_waking }
