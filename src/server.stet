@@ -31,6 +31,27 @@ pub type Server {
   liveness: Liveness,
   out: Outbox,
 }
+  claim @liveness.contacts.size == @config.servers
+
+  // No group is left asleep under a suspected leader without being queued.
+  claim every other, contact in @liveness.contacts {
+    if contact.silent_ticks >= ticks.suspect { has_queued_groups_of(@replicas, @queue, other) }
+  }
+
+spec fn has_queued_groups_of(
+  replicas: Map<GroupId, Replica>,
+  queue: WakeQueue,
+  leader: ServerId,
+) -> Bool {
+  every group, replica in replicas {
+    is_its_follower = replica.node.role is not :leader and replica.node.leader == leader
+    if replica.mode is :asleep and is_its_follower { queue.has(group) }
+  }
+}
+
+spec fn Server.is_awake(self, group: GroupId) -> Bool {
+  @replicas.get(group) is some(replica) and replica.mode is :awake
+}
 
 pub fn Server.new(id: ServerId, config: Config, edit rng: random.Rng) -> Server {
   var replicas = Map<GroupId, Replica>()
@@ -49,6 +70,8 @@ pub fn Server.new(id: ServerId, config: Config, edit rng: random.Rng) -> Server 
 
 // Comes back after a crash with only what's on disk: the boot count, and each term, vote and log.
 pub fn Server.restart(edit self) {
+  claim every group, replica in @replicas { replica.mode is :unstarted and @queue.has(group) }
+
   @out = Outbox { from: @id, boot: @out.boot + 1 }
   @boot(:own_restart)
 }
@@ -56,6 +79,9 @@ pub fn Server.restart(edit self) {
 pub fn Server.take_packets(edit self) -> List<Packet> { replace(edit @out.packets, []) }
 
 pub fn Server.submit(edit self, group: GroupId, write: Write) -> Answer {
+  claim every any_group: GroupId { @is_awake(any_group) == (old self).is_awake(any_group) }
+  claim if result is :needs_waking { @queue.has(group) }
+
   edit replica = @replicas.get(group) else panic("a scooter only writes to its own group's servers")
   answer = replica.submit(write, edit @out)
   if answer is :needs_waking {
@@ -66,9 +92,26 @@ pub fn Server.submit(edit self, group: GroupId, write: Write) -> Answer {
 }
 
 pub fn Server.receive(edit self, packet: Packet) {
+  claim every group: GroupId {
+    if @is_awake(group) { (old self).is_awake(group) }
+  }
+
+  // News of a restart queues every group that was asleep under that server.
+  claim if packet.boot > old @liveness.contacts[packet.from].boot {
+    has_queued_groups_of(old @replicas, @queue, packet.from)
+  }
+
+  // A message from a newer term queues its group, if that isn't awake.
+  claim if packet.payload is :raft(group, message) and (old @replicas).get(group) is some(replica) {
+    is_current = packet.boot >= old @liveness.contacts[packet.from].boot
+    if is_current and replica.mode is not :awake and message.term > replica.node.term {
+      @queue.has(group)
+    }
+  }
+
   match @liveness.hear(packet.from, packet.boot) {
     :earlier_boot => return
-    :restarted => @queue_groups_led_by(packet.from, :leader_restarted)
+    :restarted => queue_groups_of(packet.from, @replicas, edit @queue, :leader_restarted, @uptime)
     :same_boot => {}
   }
 
@@ -90,6 +133,24 @@ pub fn Server.receive(edit self, packet: Packet) {
 
 // Returns the wake-ups that it made. Nothing else ever wakes a replica.
 pub fn Server.tick(edit self) -> List<WakeUp> {
+  claim result.size <= old @config.wake_limit
+  claim every group: GroupId {
+    if @is_awake(group) and not (old self).is_awake(group) {
+      any wake_up in result { wake_up.group == group }
+    }
+  }
+
+  claim every wake_up in result { @is_awake(wake_up.group) }
+  claim result.size >= min(old @config.wake_limit, old @queue.waiting.size)
+
+  // Each tick of silence counts toward suspicion.
+  claim every other in 0..@config.servers {
+    silence = old @liveness.contacts[other].silent_ticks
+    if other != @id {
+      @liveness.contacts[other].silent_ticks >= min(silence + 1, ticks.suspect)
+    }
+  }
+
   @watch_other_servers()
   for _, edit replica in @replicas { replica.tick(edit @out) }
   woken = @wake_next()
@@ -111,19 +172,37 @@ fn Server.watch_other_servers(edit self) {
   for other in 0..@config.servers {
     if other == @id { continue }
     if @uptime % ticks.liveness == 0 { @out.send(other, :alive) }
-    if @liveness.miss(other) { @queue_groups_led_by(other, :leader_suspected) }
+    if @liveness.miss(other) {
+      queue_groups_of(other, @replicas, edit @queue, :leader_suspected, @uptime)
+    }
   }
 }
 
-fn Server.queue_groups_led_by(edit self, leader: ServerId, reason: Reason) {
-  for group, replica in @replicas {
-    if replica.sleeps_under(leader) { @queue.add(WakeUp { group, reason, queued_at: @uptime }) }
+fn queue_groups_of(
+  leader: ServerId,
+  replicas: Map<GroupId, Replica>,
+  edit queue: WakeQueue,
+  reason: Reason,
+  now: Size,
+) {
+  claim has_queued_groups_of(replicas, queue, leader)
+  claim every group: GroupId {
+    if (old queue).has(group) { queue.has(group) }
+  }
+
+  for group, replica in replicas {
+    if replica.sleeps_under(leader) { queue.add(WakeUp { group, reason, queued_at: now }) }
   }
 }
 
 fn Server.wake_next(edit self) -> List<WakeUp> {
   woken = @queue.release(@config.wake_limit)
-  for wake_up in woken {
+  for at, wake_up in woken {
+    invariant every done in woken[..at] { @is_awake(done.group) }
+    invariant every group, replica in @replicas {
+      replica.mode is :awake or (old @replicas).get(group) is some(was) and identical(replica, was)
+    }
+
     edit replica = @replicas.get(wake_up.group) else panic("a server only queues its own groups")
     replica.wake(wake_up.reason.is_leader_lost, edit @out)
   }

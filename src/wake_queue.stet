@@ -15,7 +15,11 @@ pub type Limit = Int where it >= 1
 
 pub data WakeUp { group: GroupId, reason: Reason, queued_at: Size }
 
-pub type WakeQueue { waiting: List<WakeUp> = [], groups: Set<GroupId> = Set() }
+pub type WakeQueue { pub readonly waiting: List<WakeUp> = [], groups: Set<GroupId> = Set() }
+  // `groups` is an index, and every group in it really has a place in the line.
+  claim every group in @groups {
+    any wake_up in @waiting { wake_up.group == group }
+  }
 
 pub fn WakeQueue.new() -> WakeQueue { WakeQueue {} }
 
@@ -23,6 +27,13 @@ pub fn WakeQueue.has(self, group: GroupId) -> Bool { @groups.has(group) }
 
 // A group that's already waiting keeps its place and its first reason.
 pub fn WakeQueue.add(edit self, wake_up: WakeUp) {
+  claim every group: GroupId {
+    @has(group) == ((old self).has(group) or group == wake_up.group)
+  }
+
+  claim @waiting
+    == if (old self).has(wake_up.group) { old @waiting } else { old @waiting + [wake_up] }
+
   if @groups.has(wake_up.group) { return }
   @groups.add(wake_up.group)
   @waiting.push(wake_up)
@@ -30,6 +41,16 @@ pub fn WakeQueue.add(edit self, wake_up: WakeUp) {
 
 // Removes and returns the groups that have waited longest.
 pub fn WakeQueue.release(edit self, limit: Limit) -> List<WakeUp> {
+  claim result.size == min(limit, old @waiting.size)
+  claim result + @waiting == old @waiting
+
+  // No group drops out without being released.
+  claim every group: GroupId {
+    if (old self).has(group) {
+      @has(group) or any wake_up in result { wake_up.group == group }
+    }
+  }
+
   count = min(limit, @waiting.size)
   released = copy @waiting[..count]
   @waiting.remove_range(0, count)
