@@ -79,11 +79,16 @@ test "a sleep message from before the leader's restart is ignored" {
 }
 
 test "a sleep message that outlives its leader doesn't leave the group asleep" {
-  var server = follower(first_asleep: 1)
-  for _ in 0..ticks.suspect { _ = server.liveness.miss(1) }
-  server.hear(1, :sleep(0, sleep))
-  expect server.replicas[0].mode is :asleep
-  expect server.run(ticks.suspect, [2], :leader_suspected) == [[0, 2]]
+  var server = follower(first_asleep: 10)
+  expect server.run(ticks.suspect, [2], :leader_suspected).is_empty()
+  expect server.liveness.suspects(1)
+
+  even: List<GroupId> = [0, 2, 4, 6, 8]
+  group = even.first_where(id => server.replicas[id].node.leader == 1)
+    else panic("some election timeouts are longer than the suspicion time")
+  server.hear(1, :sleep(group, sleep))
+  expect server.replicas[group].mode is :asleep
+  expect server.run(ticks.suspect, [2], :leader_suspected) == [[group]]
 }
 
 test "a flood of messages wakes groups no faster than the limit" {
