@@ -147,6 +147,14 @@ test "a majority for an older term's entry doesn't commit it" {
   expect node.log.committed == 2
 }
 
+test "a follower commits only what the append shows to be the leader's" {
+  var node = Node.new(0, 0, [0, 1, 2], random.new(1)), out = Outbox { from: 0 }
+  for _ in 0..2 { node.log.push(Entry { term: 1 }) }
+  append = Append { after: 1, after_term: 1, entries: [], committed: 2 }
+  node.receive(1, Message { term: 2, body: :append(append) }, edit out)
+  expect node.log.committed == 1
+}
+
 test "Raft's rules hold through restarts and cuts on a bad network" (seed: u32) {
   size = each(3, 4, 5)
   var group = Group.new(size, seed, Faults { loss: 20, late: 20, repeat: 20 })

@@ -99,6 +99,14 @@ test "a write wakes the group, commits without an election, and the group sleeps
   expect trio.replicas.all(replica => replica.node.term == 1 and replica.node.log.committed == 2)
 }
 
+test "a write starts the idle time again" {
+  var trio = awake_trio()
+  trio.run(ticks.idle / 2)
+  trio.write(:replicating)
+  trio.run(ticks.idle - 1)
+  expect trio.modes() == [:awake, :awake, :awake]
+}
+
 test "a sleeping follower names its leader without waking" {
   var trio = sleeping_trio(), out = Outbox { from: 1 }
   expect trio.replicas[1].submit(unlock, edit out) == :not_leader(0)
@@ -160,6 +168,16 @@ test "a delayed sleep message doesn't hide a later write in the same term" {
   trio.write(:replicating)
   trio.replicas[1].receive_sleep(0, Sleep { term: 1, log_size: 1 })
   expect trio.replicas[1].mode is :awake and not trio.replicas[1].node.log.is_all_committed()
+}
+
+test "a sleep message doesn't commit a log of the right size from the wrong term" {
+  var trio = awake_trio(), out = Outbox { from: 1 }
+  trio.write(:replicating)
+  edit follower = trio.replicas[1]
+  heartbeat = Append { after: 1, after_term: 1, entries: [], committed: 1 }
+  _ = follower.receive(2, Message { term: 2, body: :append(heartbeat) }, edit out)
+  follower.receive_sleep(2, Sleep { term: 2, log_size: 2 })
+  expect follower.mode is :awake and follower.node.log.committed == 1
 }
 
 test "a sleeper ignores late answers, and holds a newer term until it's woken" {
