@@ -1,5 +1,6 @@
 // The scooters. Each sends its writes one at a time, and repeats each until it's committed.
 import ./cluster { Cluster }
+import ./log { Log }
 import ./server { Config }
 import ./ticks
 import ./wire { Entry, Event, GroupId, ServerId, Write }
@@ -65,18 +66,27 @@ fn Scooter.turn_to(edit self, leader: ServerId?) {
 // Returns the first scooter whose replicas have lost, repeated or reordered a write, if any has.
 pub fn Fleet.find_damaged_log(self, cluster: Cluster) -> GroupId? {
   for id, scooter in @scooters {
+    logs = scooter.members.map(server => cluster.replica(server, id).node.log)
     made = scooter.made.map(each_made => each_made.write)
-    var holders = 0
-    for server in scooter.members {
-      log = cluster.replica(server, id).node.log
-      if not is_prefix(writes_in(log.entries[..log.committed]), made) { return id }
-      if is_prefix(made[..scooter.confirmed], writes_in(log.entries)) { holders += 1 }
-    }
-
-    if 2 * holders <= scooter.members.size { return id }
+    if not are_intact(logs, made, made[..scooter.confirmed]) { return id }
   }
 
   none
+}
+
+fn are_intact(logs: [Log], made: [Write], confirmed: [Write]) -> Bool {
+  spec holders =
+    logs.count(log => confirmed.is_prefix_of(log.entries.filter_map(entry => entry.write)))
+
+  // The audit passes just when more members hold every confirmed write than don't, and each has
+  // committed only the scooter's writes, once each and in order.
+  claim result
+    == (holders > logs.size - holders and every log in logs {
+      log.entries[..log.committed].filter_map(entry => entry.write).is_prefix_of(made)
+    })
+
+  logs.all(log => is_prefix(writes_in(log.entries[..log.committed]), made))
+    and 2 * logs.count(log => is_prefix(confirmed, writes_in(log.entries))) > logs.size
 }
 
 fn writes_in(entries: [Entry]) -> List<Write> { entries.filter_map(entry => entry.write) }

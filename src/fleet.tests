@@ -62,3 +62,42 @@ test "the audit notices a write that's lost, and one that the scooter never made
   fleet.scooters[2].confirmed = 0
   expect fleet.find_damaged_log(cluster) == 2
 }
+
+test "the audit notices a confirmed write that only a minority holds" {
+  var (fleet, cluster) = parked(1)
+  id = GroupId(each(0..6))
+  leader = cluster.replica(0, id).node.leader else panic("a sleeping group has a leader")
+  cluster.begin(:partition, leader)
+  fleet.record(id, :unlock, cluster.now)
+  run(edit fleet, edit cluster, ticks.per_second)
+  expect writes_in(cluster.replica(leader, id).node.log.entries).size == 1
+  expect fleet.unconfirmed() == 1 and fleet.find_damaged_log(cluster) is none
+
+  fleet.scooters[id].confirmed = 1
+  expect fleet.find_damaged_log(cluster) == id
+}
+
+fn numbered(numbers: [Size]) -> List<Write> {
+  numbers.map(number => Write { number, event: :position })
+}
+
+// The scooter made writes 1 to 3, and was told of 1 and 2. Each member has committed all it holds.
+fn passes_audit(members: [List<Size>]) -> Bool {
+  logs = members.map(numbers => {
+    var log = Log.new()
+    for write in numbered(numbers) { log.push(Entry { term: 1, write }) }
+    log.commit(log.size())
+    log
+  })
+
+  are_intact(logs, numbered([1, 2, 3]), numbered([1, 2]))
+}
+
+test passes_audit {
+  [[1, 2], [1, 2, 3], []]     => true
+  [[1, 2], [1], [1]]          => false  // A minority holds write 2.
+  [[1, 2], [1, 2], [1], [1]]  => false  // Half isn't a majority.
+  [[1, 2], [1, 2], [1, 2, 2]] => false  // Repeated.
+  [[1, 2], [2, 1], [1, 2]]    => false  // Reordered.
+  [[1, 3], [1, 2], [1, 2]]    => false  // Skipped.
+}
