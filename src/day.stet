@@ -21,6 +21,14 @@ pub data Outcome {
 }
 
 pub fn play(plan: Plan, config: Config, faults: Faults, take rng: random.Rng) -> Outcome {
+  claim before Cluster.new(used_config, used_faults, _) {
+    used_config == config and used_faults == faults
+  }
+
+  // The audit runs once the whole day has been played, and the outcome has its verdict.
+  claim before Fleet.find_damaged_log(_, audited) { audited.now == plan.length }
+  claim last Fleet.find_damaged_log returned verdict and result.damaged_log == verdict
+
   var cluster = Cluster.new(config, faults, rng), fleet = Fleet.new(config)
   var steps = Deque.of(plan.steps()), hours = List<Hour>()
   while cluster.now < plan.length {

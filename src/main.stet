@@ -31,7 +31,36 @@ data Options {
 
 Options is cli.Cli
 
+spec fn Options.asks_for(self, demand: Demand) -> Bool {
+  demand.length == @length.seconds() * ticks.per_second
+    and (demand.scooters, demand.servers) == (@scooters, @servers)
+    and (demand.rides, demand.crashes, demand.partitions) == (@rides, @crashes, @partitions)
+}
+
+spec fn Options.sets(self, config: Config, faults: Faults) -> Bool {
+  (config.groups, config.servers, config.replicas) == (@scooters, @servers, @replicas)
+    and config.wake_limit == @wake_limit
+    and (faults.loss, faults.late, faults.repeat) == (@loss, @late, @repeat)
+}
+
+spec fn has_failed_an_audit() -> Bool {
+  any day.play(_, _, _, _) returned outcome { outcome.damaged_log is not none }
+}
+
 fn main() -> u8 {
+  // It only exits with 0 if every run passed its audit. Otherwise a whole report is followed by 1.
+  claim if result == 0 { day.play called and not has_failed_an_audit() }
+  claim io.with_stdout never returned _ or result == if has_failed_an_audit() { 1 } else { 0 }
+
+  // Each option reaches the setting that it names.
+  claim before Plan.draw(asked, _) {
+    last cli.read<Options> returned given and given.asks_for(asked)
+  }
+
+  claim before day.play(_, used_config, used_faults, _) {
+    last cli.read<Options> returned given and given.sets(used_config, used_faults)
+  }
+
   options = cli.read<Options>("idle-groups") catch e { return cli.report(e) }
   demand = Demand {
     length: options.length.seconds() * ticks.per_second,

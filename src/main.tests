@@ -1,5 +1,5 @@
 // These tests run the real main on a simulated machine.
-import server/scenarios { CommandResult, run_command }
+import server/scenarios { CommandResult, run_command, start_command }
 
 const short_day: [u8] = embed "../test/golden/short_day.txt"
 const small = "--scooters 6 --servers 3 --wake-limit 2"
@@ -28,6 +28,36 @@ test "on a dead network, the writes are reported as waiting" with scenarios {
     lines = result.stdout.lines().map(line => line.words().list().join(" "))
     expect lines.has("committed 0") and lines.has("waiting at the end 1")
     expect lines.has("median time -")
+  })
+}
+
+table OneFault | arguments: Str                  | faults: Faults {
+  loss         | "--loss 30 --late 0 --repeat 0" | Faults { loss: 30 }
+  late         | "--loss 0 --late 30 --repeat 0" | Faults { late: 30 }
+  repeat       | "--loss 0 --late 0 --repeat 30" | Faults { repeat: 30 }
+}
+
+test "the report is of the day that the options describe" with scenarios {
+  fault = each(OneFault.all)
+  config = Config { servers: 5, groups: 6, replicas: 4, wake_limit: 2 }
+  demand = Demand { length: 600, scooters: 6, servers: 5, rides: 3, crashes: 1, partitions: 0 }
+  var rng = random.new(7)
+  today = Plan.draw(demand, edit rng)
+  expected = report.render(today, config, day.play(today, config, fault.faults, rng), none)
+
+  cluster_options = "--servers 5 --scooters 6 --replicas 4 --wake-limit 2"
+  day_options = "--length 2m --rides 3 --crashes 1 --partitions 0 --seed 7 --no-baseline"
+  with_tool(() => {
+    result = run_command("{cluster_options} {day_options} {fault.arguments}")
+    expect result == CommandResult { stdout: expected }
+  })
+}
+
+test "a closed pipe ends the command quietly" with scenarios {
+  with_tool(() => {
+    tool = start_command("{small} --length 1s", has_piped_output: true)
+    tool.close_output()
+    expect tool.wait_for_exit(1s) == 141 and tool.stderr() == ""
   })
 }
 

@@ -24,3 +24,9 @@ terrible='--no-baseline --length 6h --wake-limit 1 --crashes 100 --partitions 50
 cmp first second
 expect_line first 'in one tick: 1 \(the limit is 1\)'
 expect_line first '^audit of the logs +passed$'
+
+# A report that can't be written ends with exit code 3.
+status=0
+"$PROGRAM" --length 1s > /dev/full 2> complaint || status=$?
+[ "$status" -eq 3 ] || { echo "expected exit code 3, not $status"; exit 1; }
+expect_line complaint 'the report is incomplete'
