@@ -3,6 +3,13 @@ import ./wire { Entry, Term, Write }
 
 pub type Log { pub readonly entries: List<Entry> = [], pub readonly committed: Size = 0 }
   where committed <= entries.size
+  // What's committed is never taken back or rewritten.
+  claim every method { @keeps_committed(old self) }
+
+pub spec fn Log.keeps_committed(self, earlier: Log) -> Bool {
+  @committed >= earlier.committed
+    and every at in 0..earlier.committed { @entries[at] == earlier.entries[at] }
+}
 
 pub fn Log.new() -> Log { Log {} }
 
@@ -27,7 +34,15 @@ pub fn Log.matches(self, size: Size, term: Term) -> Bool {
 // A scooter numbers its writes in order, so a later one implies this one.
 pub fn Log.has_write(self, write: Write) -> Bool { reaches(@entries, write) }
 
-pub fn Log.has_committed(self, write: Write) -> Bool { reaches(@entries[..@committed], write) }
+pub fn Log.has_committed(self, write: Write) -> Bool {
+  claim if result {
+    any entry in @entries[..@committed] {
+      entry.write is some(held) and held.number >= write.number
+    }
+  }
+
+  reaches(@entries[..@committed], write)
+}
 
 fn reaches(entries: [Entry], write: Write) -> Bool {
   for entry in reverse entries {
@@ -43,6 +58,9 @@ pub fn Log.push(edit self, entry: Entry) { @entries.push(entry) }
 // conflict, since this may be an old message that has fewer than we've already acknowledged.
 pub fn Log.merge(edit self, after: Size, entries: [Entry]) {
   require after <= @entries.size
+  claim @committed == old @committed and @entries.size >= after + entries.size
+  claim @entries[..after] == (old @entries)[..after]
+  claim every offset, entry in entries { @entries[after + offset].term == entry.term }
 
   for offset, entry in entries {
     at = after + offset

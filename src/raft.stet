@@ -32,6 +32,24 @@ pub type Node {
   timeout: Size = 0,
   rng: random.Rng,
 }
+  claim every method { @keeps_promises_of(old self) }
+
+// A member never goes back to an older term, changes its vote within a term, or takes back or
+// rewrites a committed entry.
+pub spec fn Node.keeps_promises_of(self, earlier: Node) -> Bool {
+  keeps_vote = earlier.voted_for is none or @voted_for == earlier.voted_for
+  @log.keeps_committed(earlier.log)
+    and (@term > earlier.term or (@term == earlier.term and keeps_vote))
+}
+
+// A restart keeps the term, the vote and the log, and forgets who leads.
+pub spec fn Node.is_restart_of(self, earlier: Node) -> Bool {
+  @term == earlier.term
+    and @voted_for == earlier.voted_for
+    and @log == earlier.log
+    and @role is :follower
+    and @leader is none
+}
 
 pub fn Node.new(group: GroupId, id: ServerId, members: [ServerId], take rng: random.Rng) -> Node {
   peers = members.filter(server => server != id).map(server => Peer { server })
@@ -126,6 +144,8 @@ fn Node.reset_timer(edit self) {
 // Elections
 
 fn Node.enter_term(edit self, term: Term) {
+  require term > @term
+
   @term = term
   @voted_for = none
   @role = :follower

@@ -32,14 +32,21 @@ pub type Replica {
     every peer in @node.peers { peer.matched == @node.log.entries.size }
   }
 
+  claim every method { @node.keeps_promises_of(old @node) }
+
 pub fn Replica.new(take node: Node, may_sleep: Bool) -> Replica { Replica { node, may_sleep } }
 
 pub fn Replica.sleeps_under(self, leader: ServerId) -> Bool {
   @mode is :asleep and @node.role is not :leader and @node.leader == leader
 }
 
+// Only what was on disk survives a crash, and held messages were only in memory.
+pub spec fn Replica.is_restart_of(self, earlier: Replica) -> Bool {
+  @mode is :unstarted and @held.is_empty() and @node.is_restart_of(earlier.node)
+}
+
 pub fn Replica.restart(edit self) {
-  claim @mode is :unstarted
+  claim @is_restart_of(old self)
 
   @mode = :unstarted
   @node.restart()

@@ -38,6 +38,13 @@ pub type Server {
     if contact.silent_ticks >= ticks.suspect { has_queued_groups_of(@replicas, @queue, other) }
   }
 
+  // Nothing, not even a restart, makes a replica go back on a term, a vote or a commit.
+  claim every method {
+    every group, was in old @replicas {
+      @replicas.get(group) is some(replica) and replica.node.keeps_promises_of(was.node)
+    }
+  }
+
 spec fn has_queued_groups_of(
   replicas: Map<GroupId, Replica>,
   queue: WakeQueue,
@@ -71,6 +78,9 @@ pub fn Server.new(id: ServerId, config: Config, edit rng: random.Rng) -> Server 
 // Comes back after a crash with only what's on disk: the boot count, and each term, vote and log.
 pub fn Server.restart(edit self) {
   claim every group, replica in @replicas { replica.mode is :unstarted and @queue.has(group) }
+  claim every group, was in old @replicas {
+    @replicas.get(group) is some(replica) and replica.is_restart_of(was)
+  }
 
   @out = Outbox { from: @id, boot: @out.boot + 1 }
   @boot(:own_restart)

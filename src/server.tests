@@ -110,3 +110,13 @@ test "after its own restart, a server keeps its logs and wakes every group at th
   expect server.replicas.all((_, replica) => replica.node.log.committed == 1)
   expect server.take_packets().all(packet => packet.boot == 1)
 }
+
+test "a message that was held for a sleeper doesn't survive a crash" {
+  var server = follower()
+  candidacy = Candidacy { round: :real, log_size: 1, last_term: 1 }
+  server.hear(1, :raft(3, Message { term: 2, body: :ask_vote(candidacy) }))
+  server.restart()
+  expect server.run(5, [1, 2], :own_restart).size == 5
+  expect server.replicas[3].node.term == 1
+  expect server.take_packets().all(packet => packet.payload is :alive)
+}
