@@ -34,6 +34,15 @@ pub type Node {
 }
   claim every method { @keeps_promises_of(old self) }
 
+  // A leader's log ends with an entry from its own term.
+  claim if @role is :leader { @log.entries.last()?.term == @term }
+
+  // It takes a message to commit anything, or to count a follower as holding more.
+  claim every pub method except [receive, commit_all] { @log.committed == old @log.committed }
+  claim every pub method except [receive] {
+    every at, peer in @peers { peer.matched <= (old @peers)[at].matched }
+  }
+
 // A member never goes back to an older term, changes its vote within a term, or takes back or
 // rewrites a committed entry.
 pub spec fn Node.keeps_promises_of(self, earlier: Node) -> Bool {
@@ -52,6 +61,8 @@ pub spec fn Node.is_restart_of(self, earlier: Node) -> Bool {
 }
 
 pub fn Node.new(group: GroupId, id: ServerId, members: [ServerId], take rng: random.Rng) -> Node {
+  claim result.peers.map(peer => peer.server) == members.filter(server => server != id)
+
   peers = members.filter(server => server != id).map(server => Peer { server })
   var node = Node { group, id, peers, rng }
   node.reset_timer()
@@ -81,7 +92,11 @@ pub fn Node.resume(edit self, edit out: Outbox) {
 }
 
 // For a follower whose leader has said, outside an append, that all of this log is committed.
-pub fn Node.commit_all(edit self) { @log.commit(@log.size()) }
+pub fn Node.commit_all(edit self) {
+  proved require @role is :follower
+
+  @log.commit(@log.size())
+}
 
 // Whether this is a leader with nothing left to replicate or commit.
 pub fn Node.is_caught_up(self) -> Bool {
@@ -99,7 +114,51 @@ pub fn Node.tick(edit self, edit out: Outbox) {
   }
 }
 
+// Whether this log has the same term as the append's sender at each place that the append names.
+spec fn Node.holds(self, append: Append) -> Bool {
+  entries = @log.entries
+  append.after + append.entries.size <= entries.size
+    and (append.after == 0 or entries[append.after - 1].term == append.after_term)
+    and every offset, entry in append.entries { entries[append.after + offset].term == entry.term }
+}
+
 pub fn Node.receive(edit self, from: ServerId, message: Message, edit out: Outbox) {
+  // A follower only counts as holding more when it has said so itself, in the leader's term. A new
+  // leader starts with nothing on record.
+  claim if @role is :leader {
+    was_leader = old @role is :leader and @term == old @term
+    every at, peer in @peers {
+      if peer.matched > (if was_leader { (old @peers)[at].matched } else { 0 }) {
+        peer.server == from and message == Message { term: @term, body: :accepted(peer.matched) }
+      }
+    }
+  }
+
+  // A leader only commits up to an entry of its own term, which more members hold than don't.
+  claim if @log.committed > old @log.committed and @role is :leader {
+    holders = 1 + @peers.count(peer => peer.matched >= @log.committed)
+    holders > @peers.size + 1 - holders and @log.entries[@log.committed - 1].term == @term
+  }
+
+  // A follower only commits what an append in its term both covers and says is committed.
+  claim if @log.committed > old @log.committed and @role is not :leader {
+    message.term == @term
+      and message.body is :append(append)
+      and @holds(append)
+      and @log.committed <= min(append.committed, append.after + append.entries.size)
+  }
+
+  // It only acknowledges an append in its term, to the sender, once its own log agrees with that.
+  claim before Node.send(sender, to, body, _) {
+    if body is :accepted(size) {
+      to == from
+        and message.term == sender.term
+        and message.body is :append(append)
+        and sender.holds(append)
+        and size == append.after + append.entries.size
+    }
+  }
+
   if message.term < @term {
     if message.body.is_request() { @send(from, :outdated, edit out) }
     return

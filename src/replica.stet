@@ -55,6 +55,7 @@ pub fn Replica.restart(edit self) {
 
 pub fn Replica.wake(edit self, is_leader_lost: Bool, edit out: Outbox) {
   claim @mode is :awake
+  claim before Node.receive(_, from, message, _) { (old @held).get(from) == message }
 
   @mode = :awake
   @idle_ticks = 0
@@ -87,6 +88,12 @@ pub fn Replica.tick(edit self, edit out: Outbox) {
 pub fn Replica.receive(edit self, from: ServerId, message: Message, edit out: Outbox) -> Bool {
   claim @mode == old @mode
   claim if @mode is not :awake { identical(@node, old @node) and out == old out }
+
+  // The message is passed on or held just as it came, under its real sender.
+  claim before Node.receive(_, sender, passed, _) { sender == from and passed == message }
+  claim every sender, kept in @held {
+    (old @held).get(sender) == kept or (sender == from and kept == message)
+  }
 
   // A sleeper never ignores a newer term.
   claim if @mode is not :awake and message.term > @node.term {
@@ -136,6 +143,7 @@ pub fn Replica.receive_sleep(edit self, from: ServerId, sleep: Sleep) {
 }
 
 pub fn Replica.submit(edit self, write: Write, edit out: Outbox) -> Answer {
+  claim (result is :committed) == (old @node.log).has_committed(write)
   claim @mode == old @mode
   claim if @mode is not :awake { identical(self, old self) and out == old out }
 

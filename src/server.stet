@@ -32,6 +32,7 @@ pub type Server {
   out: Outbox,
 }
   claim @liveness.contacts.size == @config.servers
+  claim every group, replica in @replicas { replica.node.group == group and replica.node.id == @id }
 
   // No group is left asleep under a suspected leader without being queued.
   claim every other, contact in @liveness.contacts {
@@ -92,6 +93,11 @@ pub fn Server.submit(edit self, group: GroupId, write: Write) -> Answer {
   claim every any_group: GroupId { @is_awake(any_group) == (old self).is_awake(any_group) }
   claim if result is :needs_waking { @queue.has(group) }
 
+  // A scooter is only told that its write is committed if its own group's log says so.
+  claim if result is :committed {
+    @replicas.get(group) is some(replica) and replica.node.log.has_committed(write)
+  }
+
   edit replica = @replicas.get(group) else panic("a scooter only writes to its own group's servers")
   answer = replica.submit(write, edit @out)
   if answer is :needs_waking {
@@ -104,6 +110,11 @@ pub fn Server.submit(edit self, group: GroupId, write: Write) -> Answer {
 pub fn Server.receive(edit self, packet: Packet) {
   claim every group: GroupId {
     if @is_awake(group) { (old self).is_awake(group) }
+  }
+
+  // A Raft message only reaches its own group's replica, just as it came, under its real sender.
+  claim before Replica.receive(replica, from, message, _) {
+    from == packet.from and packet.payload == :raft(replica.node.group, message)
   }
 
   // News of a restart queues every group that was asleep under that server.
