@@ -5,9 +5,14 @@ import random
 import ./day
 import ./network { Faults, Percent }
 import ./plan { Demand, Plan }
+import ./raft { Node }
+import ./replica { Replica }
 import ./report
 import ./server { Config }
 import ./ticks
+
+// In the whole program, only a sleep message commits anything outside Raft's own rules.
+claim never uses Node.commit_all except [Replica.receive_sleep]
 
 type Count = u32 where it >= 1, "must be at least 1"
 type Length = Duration where it >= 1s, "must be at least 1s"

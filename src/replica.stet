@@ -34,6 +34,11 @@ pub type Replica {
 
   claim every method { @node.keeps_promises_of(old @node) }
 
+  // There's no other way to fall asleep.
+  claim every method except [tick, receive_sleep] {
+    if @mode is :asleep { old @mode is :asleep }
+  }
+
 pub fn Replica.new(take node: Node, may_sleep: Bool) -> Replica { Replica { node, may_sleep } }
 
 pub fn Replica.sleeps_under(self, leader: ServerId) -> Bool {
@@ -122,11 +127,30 @@ fn Replica.is_worth_waking_for(self, message: Message) -> Bool {
   message.body.is_request()  // Answers to the last heartbeats may still be arriving.
 }
 
+// Whether this is an awake follower that a sleep message describes exactly: the sender is its
+// leader in that term, and its log has that size and ends with an entry from that term.
+pub spec fn Replica.is_described_by(self, from: ServerId, sleep: Sleep) -> Bool {
+  entries = @node.log.entries
+  @mode is :awake
+    and @node.role is :follower
+    and @node.leader == from
+    and @node.term == sleep.term
+    and entries.size == sleep.log_size
+    and (entries.last()?.term else 0) == sleep.term
+}
+
 // The message may have been delayed, so it only counts if it still describes this replica. One
 // that's lost or ignored does no harm: the follower's call for an election wakes the leader.
 pub fn Replica.receive_sleep(edit self, from: ServerId, sleep: Sleep) {
   // A message from an older term, or from before the latest entry, changes nothing.
   claim if sleep.term < old @node.term or sleep.log_size < old @node.log.entries.size {
+    identical(self, old self)
+  }
+
+  // It's obeyed if it describes this replica, and only then.
+  claim if (old self).is_described_by(from, sleep) {
+    @mode is :asleep
+  } else {
     identical(self, old self)
   }
 

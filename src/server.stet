@@ -108,6 +108,8 @@ pub fn Server.submit(edit self, group: GroupId, write: Write) -> Answer {
 }
 
 pub fn Server.receive(edit self, packet: Packet) {
+  spec is_current = packet.boot >= old @liveness.contacts[packet.from].boot
+
   claim every group: GroupId {
     if @is_awake(group) { (old self).is_awake(group) }
   }
@@ -117,6 +119,27 @@ pub fn Server.receive(edit self, packet: Packet) {
     from == packet.from and packet.payload == :raft(replica.node.group, message)
   }
 
+  // A delayed sleep message can't silence a newer term: it changes no replica that's in one.
+  claim if packet.payload is :sleep(_, sleep) {
+    every group, was in old @replicas {
+      if was.node.term > sleep.term { identical(@replicas[group], was) }
+    }
+  }
+
+  // A packet only puts a replica to sleep if it's a sleep message for that group, from the sender's
+  // latest known boot, and describes the replica. Any other sleep message leaves it as it was.
+  claim every group, was in old @replicas {
+    if packet.payload is :sleep(addressed, sleep) {
+      if is_current and addressed == group and was.is_described_by(packet.from, sleep) {
+        @replicas[group].mode is :asleep
+      } else {
+        identical(@replicas[group], was)
+      }
+    } else {
+      @replicas[group].mode == was.mode
+    }
+  }
+
   // News of a restart queues every group that was asleep under that server.
   claim if packet.boot > old @liveness.contacts[packet.from].boot {
     has_queued_groups_of(old @replicas, @queue, packet.from)
@@ -124,7 +147,6 @@ pub fn Server.receive(edit self, packet: Packet) {
 
   // A message from a newer term queues its group, if that isn't awake.
   claim if packet.payload is :raft(group, message) and (old @replicas).get(group) is some(replica) {
-    is_current = packet.boot >= old @liveness.contacts[packet.from].boot
     if is_current and replica.mode is not :awake and message.term > replica.node.term {
       @queue.has(group)
     }

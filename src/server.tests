@@ -120,3 +120,25 @@ test "a message that was held for a sleeper doesn't survive a crash" {
   expect server.replicas[3].node.term == 1
   expect server.take_packets().all(packet => packet.payload is :alive)
 }
+
+// Group 0 follows server 1 in term 2, with two uncommitted entries, the last from `last_term`.
+fn obeys(from: ServerId, term: Size, log_size: Size, last_term: Size) -> Bool {
+  var server = follower(first_asleep: 10)
+  append = Append { after: 1, after_term: 1, entries: [Entry { term: last_term }], committed: 0 }
+  server.hear(1, :raft(0, Message { term: 2, body: :append(append) }))
+  server.hear(from, :sleep(0, Sleep { term, log_size }))
+
+  is_asleep = server.replicas[0].mode is :asleep
+  expect server.replicas[0].node.log.committed == if is_asleep { 2 } else { 0 }
+  is_asleep
+}
+
+test obeys {
+  1, 2, 2, 2 => true
+  1, 1, 2, 1 => false  // From an older term, though the log is the same.
+  1, 3, 2, 2 => false  // From a term that the follower hasn't reached.
+  1, 2, 1, 2 => false  // About a shorter log.
+  1, 2, 3, 2 => false  // About a longer log.
+  1, 2, 2, 1 => false  // The follower's last entry is from another term.
+  2, 2, 2, 2 => false  // Not from its leader.
+}
