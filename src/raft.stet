@@ -106,6 +106,8 @@ pub fn Node.is_caught_up(self) -> Bool {
 pub fn Node.is_heartbeat_due(self) -> Bool { @elapsed + 1 >= ticks.heartbeat }
 
 pub fn Node.tick(edit self, edit out: Outbox) {
+  claim out.sleep_packets() == (old out).sleep_packets()
+
   if @role is :leader {
     if @is_heartbeat_due() { @send_appends(edit out) } else { @elapsed += 1 }
   } else {
@@ -123,6 +125,8 @@ spec fn Node.holds(self, append: Append) -> Bool {
 }
 
 pub fn Node.receive(edit self, from: ServerId, message: Message, edit out: Outbox) {
+  claim out.sleep_packets() == (old out).sleep_packets()
+
   // A follower only counts as holding more when it has said so itself, in the leader's term. A new
   // leader starts with nothing on record.
   claim if @role is :leader {
@@ -212,6 +216,8 @@ fn Node.enter_term(edit self, term: Term) {
 }
 
 fn Node.campaign(edit self, round: Round, edit out: Outbox) {
+  claim out.sleep_packets() == (old out).sleep_packets()
+
   if round is :real {
     @enter_term(@term + 1)
     @voted_for = @id
@@ -273,6 +279,8 @@ fn Node.lead(edit self, edit out: Outbox) {
 // Replication
 
 fn Node.send_appends(edit self, edit out: Outbox) {
+  claim out.sleep_packets() == (old out).sleep_packets()
+
   @elapsed = 0
   for peer in @peers { @send_append(peer, edit out) }
 }

@@ -4,7 +4,7 @@
 // alone. It never wakes itself. It says when it needs to, and its server chooses the tick.
 import ./raft { Node }
 import ./ticks
-import ./wire { Message, Outbox, ServerId, Sleep, Write }
+import ./wire { Message, Outbox, Payload, ServerId, Sleep, Write }
 
 pub type Mode =
   | awake
@@ -60,6 +60,7 @@ pub fn Replica.restart(edit self) {
 
 pub fn Replica.wake(edit self, is_leader_lost: Bool, edit out: Outbox) {
   claim @mode is :awake
+  claim out.sleep_packets() == (old out).sleep_packets()
   claim before Node.receive(_, from, message, _) { (old @held).get(from) == message }
 
   @mode = :awake
@@ -70,11 +71,37 @@ pub fn Replica.wake(edit self, is_leader_lost: Bool, edit out: Outbox) {
   @held.clear()
 }
 
+// Whether this is a sleep message with this leader's group, term and log size, when all of that log
+// is committed, ends in that term, and has been acknowledged by every follower.
+pub spec fn Replica.may_announce(self, payload: Payload) -> Bool {
+  log = @node.log
+  payload is :sleep(group, sleep)
+    and group == @node.group
+    and @node.role is :leader
+    and sleep.term == @node.term
+    and log.entries.last()?.term == sleep.term
+    and sleep.log_size == log.entries.size
+    and sleep.log_size == log.committed
+    and every peer in @node.peers { peer.matched == sleep.log_size }
+}
+
 pub fn Replica.tick(edit self, edit out: Outbox) {
   claim if old @mode is not :awake { identical(self, old self) and out == old out }
 
   // Only a leader decides to sleep.
   claim if @mode != old @mode { @mode is :asleep and @node.role is :leader }
+
+  // As it falls asleep, and at no other time, it tells each follower its real term and log size.
+  claim if @mode == old @mode {
+    out.sleep_packets() == (old out).sleep_packets()
+  } else {
+    sent = out.packets.last_items(@node.peers.size)
+    out.packets == old out.packets + sent
+      and sent.size == @node.peers.size
+      and every at, packet in sent {
+        packet.to == @node.peers[at].server and (old self).may_announce(packet.payload)
+      }
+  }
 
   if @mode is not :awake { return }
   @idle_ticks = if @may_sleep and @node.is_caught_up() { @idle_ticks + 1 } else { 0 }
@@ -93,6 +120,7 @@ pub fn Replica.tick(edit self, edit out: Outbox) {
 pub fn Replica.receive(edit self, from: ServerId, message: Message, edit out: Outbox) -> Bool {
   claim @mode == old @mode
   claim if @mode is not :awake { identical(@node, old @node) and out == old out }
+  claim out.sleep_packets() == (old out).sleep_packets()
 
   // The message is passed on or held just as it came, under its real sender.
   claim before Node.receive(_, sender, passed, _) { sender == from and passed == message }
@@ -170,6 +198,7 @@ pub fn Replica.submit(edit self, write: Write, edit out: Outbox) -> Answer {
   claim (result is :committed) == (old @node.log).has_committed(write)
   claim @mode == old @mode
   claim if @mode is not :awake { identical(self, old self) and out == old out }
+  claim out.sleep_packets() == (old out).sleep_packets()
 
   if @node.log.has_committed(write) { return :committed }
   if @node.role is not :leader { return :not_leader(@node.leader) }

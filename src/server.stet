@@ -39,6 +39,11 @@ pub type Server {
     if contact.silent_ticks >= ticks.suspect { has_queued_groups_of(@replicas, @queue, other) }
   }
 
+  // Sleep messages are only sent in a tick.
+  claim every pub method except [tick] {
+    @out.packets.is_empty() or @out.sleep_packets() == (old @out).sleep_packets()
+  }
+
   // Nothing, not even a restart, makes a replica go back on a term, a vote or a commit.
   claim every method {
     every group, was in old @replicas {
@@ -185,6 +190,12 @@ pub fn Server.tick(edit self) -> List<WakeUp> {
 
   claim every wake_up in result { @is_awake(wake_up.group) }
   claim result.size >= min(old @config.wake_limit, old @queue.waiting.size)
+
+  // Each sleep message that it sends is true of that group's replica here.
+  claim every packet in @out.sleep_packets() {
+    (old @out).sleep_packets().has(packet)
+      or any _, replica in old @replicas { replica.may_announce(packet.payload) }
+  }
 
   // Each tick of silence counts toward suspicion.
   claim every other in 0..@config.servers {

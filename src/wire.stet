@@ -56,3 +56,7 @@ pub data Outbox { from: ServerId, boot: Size = 0, packets: List<Packet> = [] }
 pub fn Outbox.send(edit self, to: ServerId, take payload: Payload) {
   @packets.push(Packet { from: @from, to, boot: @boot, payload })
 }
+
+pub spec fn Outbox.sleep_packets(self) -> [Packet] {
+  @packets.filter(packet => packet.payload is :sleep(_, _))
+}
