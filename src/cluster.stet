@@ -18,6 +18,7 @@ pub type Cluster {
   pub readonly tally: Tally = Tally.new(),
   pub network: Network,
 }
+  claim @is_up.size == @servers.size and every id, server in @servers { server.id == id }
 
 pub fn Cluster.new(config: Config, faults: Faults, take rng: random.Rng) -> Cluster {
   var servers = List<Server>()
@@ -38,6 +39,10 @@ pub fn Cluster.begin(edit self, failure: Failure, id: ServerId) {
 }
 
 pub fn Cluster.end(edit self, failure: Failure, id: ServerId) {
+  claim if failure is :crash {
+    @servers[id].boot_count() == (old @servers)[id].boot_count() + 1
+  }
+
   match failure {
     :crash => {
       @is_up[id] = true
@@ -53,6 +58,21 @@ pub fn Cluster.submit(edit self, id: ServerId, group: GroupId, write: Write) -> 
 }
 
 pub fn Cluster.tick(edit self) {
+  // A server that's down does nothing, and nothing is sent in its name.
+  claim every id, server in @servers {
+    if not @is_up[id] { identical(server, (old @servers)[id]) }
+  }
+
+  claim before Network.send(_, packet) {
+    (old @is_up).get(packet.from) == true
+      and packet.boot == (old @servers)[packet.from].boot_count()
+  }
+
+  // A server is only given packets that the network has just delivered for it.
+  claim before Server.receive(server, packet) {
+    packet.to == server.id and last Network.tick returned arrived and arrived.has(packet)
+  }
+
   for packet in @network.tick() {
     if @is_up[packet.to] { @servers[packet.to].receive(packet) }
   }

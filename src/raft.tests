@@ -17,7 +17,7 @@ fn Group.new(size: Size, seed: Int, faults: Faults = Faults {}) -> Group {
 }
 
 fn Group.post(edit self, take out: Outbox) {
-  for packet in take out.packets { @network.send(packet) }
+  for packet in take out.take_packets() { @network.send(packet) }
 }
 
 // Checks Raft's safety rules after every step that a node takes.
@@ -25,14 +25,14 @@ fn Group.run(edit self, tick_count: Int) {
   for _ in 0..tick_count {
     for packet in @network.tick() {
       :raft(_, message) = packet.payload else panic("nodes only send Raft messages")
-      var out = Outbox { from: packet.to }
+      var out = Outbox.new(packet.to)
       @nodes[packet.to].receive(packet.from, message, edit out)
       @post(out)
       @check(packet.to)
     }
 
     for id in 0..@nodes.size {
-      var out = Outbox { from: id }
+      var out = Outbox.new(id)
       @nodes[id].tick(edit out)
       @post(out)
       @check(id)
@@ -54,7 +54,7 @@ fn Group.written(self) -> List<Size> { @history.filter_map(entry => entry.write?
 fn Group.write(edit self) {
   write = Write { number: @written().size + 1, event: :position }
   for id in 0..@nodes.size {
-    var out = Outbox { from: id }
+    var out = Outbox.new(id)
     if @nodes[id].role is :leader { @nodes[id].propose(write, edit out) }
     @post(out)
   }
@@ -112,7 +112,7 @@ test "a follower that was cut off or restarted doesn't unseat the leader" (seed:
 }
 
 test "a restart doesn't give a member a second vote in a term" {
-  var node = Node.new(0, 0, [0, 1, 2], random.new(1)), out = Outbox { from: 0 }
+  var node = Node.new(0, 0, [0, 1, 2], random.new(1)), out = Outbox.new(0)
   candidacy = Candidacy { round: :real, log_size: 0, last_term: 0 }
   request = Message { term: 1, body: :ask_vote(candidacy) }
   node.receive(1, request, edit out)
@@ -137,7 +137,7 @@ test "a write commits once, and only with a majority" (seed: u32) {
 }
 
 test "a majority for an older term's entry doesn't commit it" {
-  var node = Node.new(0, 0, [0, 1, 2], random.new(1)), out = Outbox { from: 0 }
+  var node = Node.new(0, 0, [0, 1, 2], random.new(1)), out = Outbox.new(0)
   node.log.push(Entry { term: 1 })
   node.term = 3
   node.lead(edit out)
@@ -148,7 +148,7 @@ test "a majority for an older term's entry doesn't commit it" {
 }
 
 test "a follower commits only what the append shows to be the leader's" {
-  var node = Node.new(0, 0, [0, 1, 2], random.new(1)), out = Outbox { from: 0 }
+  var node = Node.new(0, 0, [0, 1, 2], random.new(1)), out = Outbox.new(0)
   for _ in 0..2 { node.log.push(Entry { term: 1 }) }
   append = Append { after: 1, after_term: 1, entries: [], committed: 2 }
   node.receive(1, Message { term: 2, body: :append(append) }, edit out)

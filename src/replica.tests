@@ -9,10 +9,10 @@ type Trio {
 }
 
 fn Trio.post(edit self, take out: Outbox) {
-  for packet in take out.packets {
+  for packet in take out.take_packets() {
     @sent.push(packet)
     if packet.to == @deaf { continue }
-    var replies = Outbox { from: packet.to }
+    var replies = Outbox.new(packet.to)
     edit replica = @replicas[packet.to]
     match packet.payload {
       :raft(_, message) => if replica.receive(packet.from, message, edit replies) {
@@ -27,7 +27,7 @@ fn Trio.post(edit self, take out: Outbox) {
 }
 
 fn Trio.act(edit self, id: ServerId, action: fn(edit Replica, edit Outbox)) {
-  var out = Outbox { from: id }
+  var out = Outbox.new(id)
   action(edit @replicas[id], edit out)
   @post(out)
 }
@@ -108,7 +108,7 @@ test "a write starts the idle time again" {
 }
 
 test "a sleeping follower names its leader without waking" {
-  var trio = sleeping_trio(), out = Outbox { from: 1 }
+  var trio = sleeping_trio(), out = Outbox.new(1)
   expect trio.replicas[1].submit(unlock, edit out) == :not_leader(0)
   expect trio.replicas[1].mode is :asleep and out.packets.is_empty()
 }
@@ -156,7 +156,7 @@ test "a trial election that the sleeping leader doesn't hear can't unseat it" {
 }
 
 test "a delayed sleep message doesn't silence a newer term, even under the same leader" {
-  var follower = copy awake_trio().replicas[1], out = Outbox { from: 1 }
+  var follower = copy awake_trio().replicas[1], out = Outbox.new(1)
   heartbeat = Append { after: 1, after_term: 1, entries: [], committed: 1 }
   _ = follower.receive(each(0, 2), Message { term: 2, body: :append(heartbeat) }, edit out)
   follower.receive_sleep(0, Sleep { term: 1, log_size: 1 })
@@ -171,7 +171,7 @@ test "a delayed sleep message doesn't hide a later write in the same term" {
 }
 
 test "a sleep message doesn't commit a log of the right size from the wrong term" {
-  var trio = awake_trio(), out = Outbox { from: 1 }
+  var trio = awake_trio(), out = Outbox.new(1)
   trio.write(:replicating)
   edit follower = trio.replicas[1]
   heartbeat = Append { after: 1, after_term: 1, entries: [], committed: 1 }
@@ -181,7 +181,7 @@ test "a sleep message doesn't commit a log of the right size from the wrong term
 }
 
 test "a sleeper ignores late answers, and holds a newer term until it's woken" {
-  var leader = copy sleeping_trio().replicas[0], out = Outbox { from: 0 }
+  var leader = copy sleeping_trio().replicas[0], out = Outbox.new(0)
   expect not leader.receive(1, Message { term: 1, body: :accepted(1) }, edit out)
 
   candidacy = Candidacy { round: :real, log_size: 1, last_term: 1 }

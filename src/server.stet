@@ -31,13 +31,19 @@ pub type Server {
   liveness: Liveness,
   out: Outbox,
 }
-  claim @liveness.contacts.size == @config.servers
+  claim @liveness.contacts.size == @config.servers and @out.from == @id
   claim every group, replica in @replicas { replica.node.group == group and replica.node.id == @id }
 
   // No group is left asleep under a suspected leader without being queued.
   claim every other, contact in @liveness.contacts {
     if contact.silent_ticks >= ticks.suspect { has_queued_groups_of(@replicas, @queue, other) }
   }
+
+  claim every method { @id == old @id and @config == old @config }
+  claim every method except [restart] { @boot_count() == (old self).boot_count() }
+
+  // What it believes about other servers only changes with a packet, a tick or its own restart.
+  claim every pub method except [receive, tick, restart] { @liveness == old @liveness }
 
   // Sleep messages are only sent in a tick.
   claim every pub method except [tick] {
@@ -62,6 +68,8 @@ spec fn has_queued_groups_of(
   }
 }
 
+pub spec fn Server.boot_count(self) -> Int { @out.boot }
+
 spec fn Server.is_awake(self, group: GroupId) -> Bool {
   @replicas.get(group) is some(replica) and replica.mode is :awake
 }
@@ -76,23 +84,31 @@ pub fn Server.new(id: ServerId, config: Config, edit rng: random.Rng) -> Server 
   }
 
   liveness = Liveness.new(config.servers)
-  var server = Server { id, config, replicas, liveness, out: Outbox { from: id } }
+  var server = Server { id, config, replicas, liveness, out: Outbox.new(id) }
   server.boot(:first_start)
   server
 }
 
 // Comes back after a crash with only what's on disk: the boot count, and each term, vote and log.
 pub fn Server.restart(edit self) {
+  claim @boot_count() == (old self).boot_count() + 1
   claim every group, replica in @replicas { replica.mode is :unstarted and @queue.has(group) }
   claim every group, was in old @replicas {
     @replicas.get(group) is some(replica) and replica.is_restart_of(was)
   }
 
-  @out = Outbox { from: @id, boot: @out.boot + 1 }
+  @out = Outbox.new(@id, @out.boot + 1)
   @boot(:own_restart)
 }
 
-pub fn Server.take_packets(edit self) -> List<Packet> { replace(edit @out.packets, []) }
+pub fn Server.take_packets(edit self) -> List<Packet> {
+  claim result == old @out.packets and @out.packets.is_empty()
+
+  // Every packet names this server, and its latest boot.
+  claim every packet in result { packet.from == @id and packet.boot == @boot_count() }
+
+  @out.take_packets()
+}
 
 pub fn Server.submit(edit self, group: GroupId, write: Write) -> Answer {
   claim every any_group: GroupId { @is_awake(any_group) == (old self).is_awake(any_group) }
@@ -142,6 +158,15 @@ pub fn Server.receive(edit self, packet: Packet) {
       }
     } else {
       @replicas[group].mode == was.mode
+    }
+  }
+
+  // A packet ends the silence of its sender alone, and only if it isn't from an earlier boot.
+  claim every other, contact in @liveness.contacts {
+    if other == packet.from and is_current {
+      contact.silent_ticks == 0 and contact.boot == packet.boot
+    } else {
+      contact == (old @liveness.contacts)[other]
     }
   }
 
@@ -197,11 +222,13 @@ pub fn Server.tick(edit self) -> List<WakeUp> {
       or any _, replica in old @replicas { replica.may_announce(packet.payload) }
   }
 
-  // Each tick of silence counts toward suspicion.
-  claim every other in 0..@config.servers {
-    silence = old @liveness.contacts[other].silent_ticks
+  // Each tick of silence counts once toward suspicion, and no boot count is forgotten.
+  claim every other, contact in @liveness.contacts {
+    was = (old @liveness.contacts)[other]
     if other != @id {
-      @liveness.contacts[other].silent_ticks >= min(silence + 1, ticks.suspect)
+      contact.boot == was.boot
+        and contact.silent_ticks
+          == if was.silent_ticks < ticks.suspect { was.silent_ticks + 1 } else { was.silent_ticks }
     }
   }
 

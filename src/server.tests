@@ -142,3 +142,14 @@ test obeys {
   1, 2, 2, 1 => false  // The follower's last entry is from another term.
   2, 2, 2, 2 => false  // Not from its leader.
 }
+
+test "each restart raises the boot count, and loses the packets that hadn't left" {
+  var server = follower()
+  for boot in 1..=3 {
+    _ = server.tick()
+    server.restart()
+    expect server.take_packets().is_empty()
+    _ = server.tick()
+    expect server.out.packets.map(packet => Int(packet.boot)) == [boot, boot]
+  }
+}

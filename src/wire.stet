@@ -51,11 +51,20 @@ pub type Payload =
 pub data Packet { from: ServerId, to: ServerId, boot: Size, payload: Payload }
 
 // The packets that a server has produced, and the network hasn't yet taken.
-pub data Outbox { from: ServerId, boot: Size = 0, packets: List<Packet> = [] }
+pub type Outbox {
+  pub readonly from: ServerId,
+  pub readonly boot: Size = 0,
+  pub readonly packets: List<Packet> = [],
+}
+  claim every packet in @packets { packet.from == @from and packet.boot == @boot }
+
+pub fn Outbox.new(from: ServerId, boot: Size = 0) -> Outbox { Outbox { from, boot } }
 
 pub fn Outbox.send(edit self, to: ServerId, take payload: Payload) {
   @packets.push(Packet { from: @from, to, boot: @boot, payload })
 }
+
+pub fn Outbox.take_packets(edit self) -> List<Packet> { replace(edit @packets, []) }
 
 pub spec fn Outbox.sleep_packets(self) -> [Packet] {
   @packets.filter(packet => packet.payload is :sleep(_, _))
