@@ -58,6 +58,11 @@ pub fn Cluster.submit(edit self, id: ServerId, group: GroupId, write: Write) -> 
 }
 
 pub fn Cluster.tick(edit self) {
+  // A running server has just one tick, so its limit is also one for each of the cluster's ticks.
+  claim every id, server in @servers {
+    if @is_up[id] { server.uptime == (old @servers)[id].uptime + 1 }
+  }
+
   // A server that's down does nothing, and nothing is sent in its name.
   claim every id, server in @servers {
     if not @is_up[id] { identical(server, (old @servers)[id]) }
@@ -74,10 +79,16 @@ pub fn Cluster.tick(edit self) {
   }
 
   for packet in @network.tick() {
+    invariant every id, server in @servers { server.uptime == (old @servers)[id].uptime }
+
     if @is_up[packet.to] { @servers[packet.to].receive(packet) }
   }
 
   for id, edit server in @servers {
+    invariant every at, other in @servers {
+      other.uptime == (old @servers)[at].uptime + Int(at < id and @is_up[at])
+    }
+
     if not @is_up[id] { continue }
     uptime = server.uptime
     @tally.count_wake_ups(server.tick(), uptime)

@@ -45,6 +45,8 @@ pub fn Replica.sleeps_under(self, leader: ServerId) -> Bool {
   @mode is :asleep and @node.role is not :leader and @node.leader == leader
 }
 
+pub spec fn Replica.needs_waking(self) -> Bool { @mode is :unstarted or not @held.is_empty() }
+
 // Only what was on disk survives a crash, and held messages were only in memory.
 pub spec fn Replica.is_restart_of(self, earlier: Replica) -> Bool {
   @mode is :unstarted and @held.is_empty() and @node.is_restart_of(earlier.node)
@@ -59,7 +61,7 @@ pub fn Replica.restart(edit self) {
 }
 
 pub fn Replica.wake(edit self, is_leader_lost: Bool, edit out: Outbox) {
-  claim @mode is :awake
+  claim @mode is :awake and not @needs_waking()
   claim out.sleep_packets() == (old out).sleep_packets()
   claim before Node.receive(_, from, message, _) { (old @held).get(from) == message }
 

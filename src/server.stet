@@ -39,6 +39,22 @@ pub type Server {
     if contact.silent_ticks >= ticks.suspect { has_queued_groups_of(@replicas, @queue, other) }
   }
 
+  // Nor is one left that has yet to start or holds a message, and one that's awake is never queued.
+  claim every group, replica in @replicas {
+    if replica.needs_waking() { @queue.has(group) }
+  }
+
+  claim every group, replica in @replicas {
+    if replica.mode is :awake { not @queue.has(group) }
+  }
+
+  // A queued group stays queued until it wakes.
+  claim every method {
+    every group, replica in @replicas {
+      if (old @queue).has(group) { @queue.has(group) or replica.mode is :awake }
+    }
+  }
+
   claim every method { @id == old @id and @config == old @config }
   claim every method except [restart] { @boot_count() == (old self).boot_count() }
 
@@ -84,9 +100,8 @@ pub fn Server.new(id: ServerId, config: Config, edit rng: random.Rng) -> Server 
   }
 
   liveness = Liveness.new(config.servers)
-  var server = Server { id, config, replicas, liveness, out: Outbox.new(id) }
-  server.boot(:first_start)
-  server
+  queue = boot_replicas(edit replicas, :first_start)
+  Server { id, config, replicas, queue, liveness, out: Outbox.new(id) }
 }
 
 // Comes back after a crash with only what's on disk: the boot count, and each term, vote and log.
@@ -98,7 +113,9 @@ pub fn Server.restart(edit self) {
   }
 
   @out = Outbox.new(@id, @out.boot + 1)
-  @boot(:own_restart)
+  @uptime = 0
+  @liveness = Liveness.new(@config.servers)
+  @queue = boot_replicas(edit @replicas, :own_restart)
 }
 
 pub fn Server.take_packets(edit self) -> List<Packet> {
@@ -206,6 +223,7 @@ pub fn Server.receive(edit self, packet: Packet) {
 
 // Returns the wake-ups that it made. Nothing else ever wakes a replica.
 pub fn Server.tick(edit self) -> List<WakeUp> {
+  claim @uptime == old @uptime + 1
   claim result.size <= old @config.wake_limit
   claim every group: GroupId {
     if @is_awake(group) and not (old self).is_awake(group) {
@@ -215,6 +233,9 @@ pub fn Server.tick(edit self) -> List<WakeUp> {
 
   claim every wake_up in result { @is_awake(wake_up.group) }
   claim result.size >= min(old @config.wake_limit, old @queue.waiting.size)
+
+  // Nobody jumps the queue.
+  claim (old @queue.waiting).is_prefix_of(result + @queue.waiting)
 
   // Each sleep message that it sends is true of that group's replica here.
   claim every packet in @out.sleep_packets() {
@@ -239,14 +260,16 @@ pub fn Server.tick(edit self) -> List<WakeUp> {
   woken
 }
 
-fn Server.boot(edit self, reason: Reason) {
-  @uptime = 0
-  @liveness = Liveness.new(@config.servers)
-  @queue = WakeQueue.new()
-  for group, edit replica in @replicas {
+fn boot_replicas(edit replicas: Map<GroupId, Replica>, reason: Reason) -> WakeQueue {
+  claim every group, replica in replicas { replica.mode is :unstarted and result.has(group) }
+
+  var queue = WakeQueue.new()
+  for group, edit replica in replicas {
     replica.restart()
-    @queue.add(WakeUp { group, reason, queued_at: 0 })
+    queue.add(WakeUp { group, reason, queued_at: 0 })
   }
+
+  queue
 }
 
 fn Server.watch_other_servers(edit self) {
@@ -271,6 +294,10 @@ fn queue_groups_of(
     if (old queue).has(group) { queue.has(group) }
   }
 
+  claim every group, replica in replicas {
+    if not replica.sleeps_under(leader) { queue.has(group) == (old queue).has(group) }
+  }
+
   for group, replica in replicas {
     if replica.sleeps_under(leader) { queue.add(WakeUp { group, reason, queued_at: now }) }
   }
@@ -279,6 +306,10 @@ fn queue_groups_of(
 fn Server.wake_next(edit self) -> List<WakeUp> {
   woken = @queue.release(@config.wake_limit)
   for at, wake_up in woken {
+    invariant every group, replica in @replicas {
+      if replica.needs_waking() { replica.mode is not :awake and (old @queue).has(group) }
+    }
+
     invariant every done in woken[..at] { @is_awake(done.group) }
     invariant every group, replica in @replicas {
       replica.mode is :awake or (old @replicas).get(group) is some(was) and identical(replica, was)

@@ -21,6 +21,11 @@ pub type WakeQueue { pub readonly waiting: List<WakeUp> = [], groups: Set<GroupI
     any wake_up in @waiting { wake_up.group == group }
   }
 
+  // Every group in the line is in the index, and none is in the line twice.
+  claim every at, wake_up in @waiting {
+    @groups.has(wake_up.group) and every ahead in 0..at { @waiting[ahead].group != wake_up.group }
+  }
+
 pub fn WakeQueue.new() -> WakeQueue { WakeQueue {} }
 
 pub fn WakeQueue.has(self, group: GroupId) -> Bool { @groups.has(group) }
@@ -48,6 +53,13 @@ pub fn WakeQueue.release(edit self, limit: Limit) -> List<WakeUp> {
   claim every group: GroupId {
     if (old self).has(group) {
       @has(group) or any wake_up in result { wake_up.group == group }
+    }
+  }
+
+  // A released group can be queued again.
+  claim every group: GroupId {
+    if @has(group) {
+      (old self).has(group) and every wake_up in result { wake_up.group != group }
     }
   }
 
