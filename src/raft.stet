@@ -34,14 +34,29 @@ pub type Node {
 }
   claim every method { @keeps_promises_of(old self) }
 
+  // The members never change.
+  claim every method { @id == old @id and @others() == (old self).others() }
+
+  // One that stands in a real election has used its own vote.
+  claim if @role is :candidate(:real) { @voted_for == @id }
+
   // A leader's log ends with an entry from its own term.
   claim if @role is :leader { @log.entries.last()?.term == @term }
 
-  // It takes a message to commit anything, or to count a follower as holding more.
+  // It takes a message to count a vote, lead, commit, or count a follower as holding more.
+  claim every pub method except [receive] {
+    if @role is :leader { old @role is :leader and @term == old @term }
+  }
+
   claim every pub method except [receive, commit_all] { @log.committed == old @log.committed }
   claim every pub method except [receive] {
-    every at, peer in @peers { peer.matched <= (old @peers)[at].matched }
+    every at, peer in @peers {
+      was = (old @peers)[at]
+      peer.matched <= was.matched and (was.has_voted or not peer.has_voted)
+    }
   }
+
+pub spec fn Node.others(self) -> [ServerId] { @peers.map(peer => peer.server) }
 
 // A member never goes back to an older term, changes its vote within a term, or takes back or
 // rewrites a committed entry.
@@ -61,7 +76,7 @@ pub spec fn Node.is_restart_of(self, earlier: Node) -> Bool {
 }
 
 pub fn Node.new(group: GroupId, id: ServerId, members: [ServerId], take rng: random.Rng) -> Node {
-  claim result.peers.map(peer => peer.server) == members.filter(server => server != id)
+  claim result.others() == members.filter(server => server != id)
 
   peers = members.filter(server => server != id).map(server => Peer { server })
   var node = Node { group, id, peers, rng }
@@ -127,6 +142,25 @@ spec fn Node.holds(self, append: Append) -> Bool {
 pub fn Node.receive(edit self, from: ServerId, message: Message, edit out: Outbox) {
   claim out.sleep_packets() == (old out).sleep_packets()
 
+  // A vote only counts if that member cast it, in this round of this term.
+  claim if @role is :candidate(round) {
+    was_standing = old @role == @role and @term == old @term
+    every at, peer in @peers {
+      if peer.has_voted and not (was_standing and (old @peers)[at].has_voted) {
+        peer.server == from and message == Message { term: @term, body: :vote(round) }
+      }
+    }
+  }
+
+  // It only comes to lead when more members have given it a real vote than haven't.
+  claim if @role is :leader and (old @role is not :leader or @term != old @term) {
+    voters = 1 + (old @peers).count(peer => peer.has_voted or peer.server == from)
+    old @role == :candidate(:real)
+      and @term == old @term
+      and message == Message { term: @term, body: :vote(:real) }
+      and voters > @peers.size + 1 - voters
+  }
+
   // A follower only counts as holding more when it has said so itself, in the leader's term. A new
   // leader starts with nothing on record.
   claim if @role is :leader {
@@ -150,6 +184,19 @@ pub fn Node.receive(edit self, from: ServerId, message: Message, edit out: Outbo
       and message.body is :append(append)
       and @holds(append)
       and @log.committed <= min(append.committed, append.after + append.entries.size)
+  }
+
+  // It only votes for a member that asks in this term, and whose log is no older than its own.
+  claim before Node.send(sender, to, body, _) {
+    own_term = sender.log.entries.last()?.term else 0
+    if body is :vote(round) {
+      to == from
+        and message.term == sender.term
+        and message.body is :ask_vote(asked)
+        and asked.round == round
+        and (asked.last_term > own_term
+          or (asked.last_term == own_term and asked.log_size >= sender.log.entries.size))
+    }
   }
 
   // It only acknowledges an append in its term, to the sender, once its own log agrees with that.
@@ -188,7 +235,26 @@ pub fn Node.propose(edit self, write: Write, edit out: Outbox) {
   @send_appends(edit out)
 }
 
+// Whether a message tells the truth about its sender.
+spec fn Node.may_say(self, to: ServerId, body: Body) -> Bool {
+  match body {
+    :ask_vote(candidacy) => @role == :candidate(candidacy.round)
+      and candidacy.log_size == @log.entries.size
+      and candidacy.last_term == (@log.entries.last()?.term else 0)
+    :vote(round) => round is :trial or @voted_for == to
+    :append(append) => @role is :leader
+      and @holds(append)
+      and append.entries == @log.entries[append.after..]
+      and append.committed == @log.committed
+    :accepted(size) => size <= @log.entries.size
+    :refused(size) => size == @log.committed
+    :outdated => true
+  }
+}
+
 fn Node.send(self, to: ServerId, take body: Body, edit out: Outbox) {
+  proved require @may_say(to, body)
+
   out.send(to, :raft(@group, Message { term: @term, body }))
 }
 
@@ -279,6 +345,7 @@ fn Node.lead(edit self, edit out: Outbox) {
 // Replication
 
 fn Node.send_appends(edit self, edit out: Outbox) {
+  proved require @role is :leader
   claim out.sleep_packets() == (old out).sleep_packets()
 
   @elapsed = 0
@@ -286,6 +353,8 @@ fn Node.send_appends(edit self, edit out: Outbox) {
 }
 
 fn Node.send_append(self, peer: Peer, edit out: Outbox) {
+  proved require @role is :leader
+
   append = Append {
     after: peer.send_after,
     after_term: @log.term_before(peer.send_after),
@@ -323,6 +392,8 @@ fn Node.note_accepted(edit self, from: ServerId, size: Size) {
 }
 
 fn Node.note_refused(edit self, from: ServerId, size: Size, edit out: Outbox) {
+  proved require @role is :leader
+
   at = @peer_index(from)
   resend_after = max(size, @peers[at].matched)
   if resend_after >= @peers[at].send_after { return }  // This refusal is old news.

@@ -91,6 +91,8 @@ spec fn Server.is_awake(self, group: GroupId) -> Bool {
 }
 
 pub fn Server.new(id: ServerId, config: Config, edit rng: random.Rng) -> Server {
+  claim result.id == id and result.config == config
+
   var replicas = Map<GroupId, Replica>()
   for group in 0..config.groups {
     members = config.members(group)

@@ -47,6 +47,11 @@ fn follower(first_asleep: GroupId = 0) -> Server {
 test "groups are dealt round the servers" {
   five = Config { ..config, servers: 5 }
   expect five.members(0) == [0, 1, 2] and five.members(9) == [4, 0, 1]
+
+  var rng = random.new(1)
+  server = Server.new(0, five, edit rng)
+  expect server.replicas.keys() == [0, 3, 4, 5, 8, 9]
+  expect server.replicas[9].node.peers.map(peer => peer.server) == [4, 1]
 }
 
 test "with every group asleep, a server only sends one signal a second to each other server" {
