@@ -55,11 +55,26 @@ fn World.run(edit self, tick_count: Int) {
           expect @leaders.get_or_insert((group, node.term), server.id) == server.id
         }
 
-        check_history(edit @histories[group], node.log.entries[..node.log.committed])
+        committed = node.log.entries[..node.log.committed]
+        if committed.size > @histories[group].size { @check_majority(group, committed) }
+        check_history(edit @histories[group], committed)
         if replica.mode is :asleep { @check_sleeper(replica) }
       }
     }
   }
+
+  // Recovery could hide a commit that only a minority held for a while.
+  for group, history in @histories { @check_majority(group, history) }
+  expect @fleet.find_damaged_log(@cluster) is none
+}
+
+fn World.check_majority(self, group: GroupId, committed: [Entry]) {
+  members = @cluster.config.members(group)
+  holders = members.count(id => {
+    @cluster.replica(id, group).node.log.entries.first_items(committed.size) == committed
+  })
+
+  expect holders > members.size - holders
 }
 
 fn check_history(edit history: List<Entry>, committed: [Entry]) {
@@ -118,6 +133,10 @@ fn World.expect_recovery(edit self) {
     expect replicas.all(replica => replica.mode is :asleep)
     expect replicas.all(replica => replica.node.log.entries == @histories[group])
   }
+
+  sent = @cluster.tally.total_sent()
+  @run(ticks.per_minute)
+  expect @cluster.tally.total_sent() - sent == 60 * config.servers * (config.servers - 1)
 }
 
 table Weather | faults: Faults {

@@ -62,7 +62,22 @@ pub fn Log.merge(edit self, after: Size, entries: [Entry]) {
   claim @entries[..after] == (old @entries)[..after]
   claim every offset, entry in entries { @entries[after + offset].term == entry.term }
 
+  // An entry is stored whole, unless one from its term is already there.
+  claim every offset, entry in entries {
+    stored = @entries[after + offset]
+    stored == entry or (old @entries).get(after + offset) == stored
+  }
+
+  // Nothing is dropped without a conflict.
+  claim (old @entries).is_prefix_of(@entries) or any offset, entry in entries {
+    (old @entries).get(after + offset) is some(own) and own.term != entry.term
+  }
+
   for offset, entry in entries {
+    invariant every place, stored in @entries {
+      (old @entries).get(place) == stored or entries.get(place - after) == stored
+    }
+
     at = after + offset
     if at < @entries.size {
       if @entries[at].term == entry.term { continue }

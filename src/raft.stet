@@ -40,6 +40,11 @@ pub type Node {
   // One that stands in a real election has used its own vote.
   claim if @role is :candidate(:real) { @voted_for == @id }
 
+  // A leader only adds to its log.
+  claim every method {
+    if @role is :leader { (old @log.entries).is_prefix_of(@log.entries) }
+  }
+
   // A leader's log ends with an entry from its own term.
   claim if @role is :leader { @log.entries.last()?.term == @term }
 

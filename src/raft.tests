@@ -147,6 +147,18 @@ test "a majority for an older term's entry doesn't commit it" {
   expect node.log.committed == 2
 }
 
+test "late answers don't undo what a follower has acknowledged" {
+  var node = Node.new(0, 0, [0, 1], random.new(1)), out = Outbox.new(0)
+  node.term = 1
+  node.lead(edit out)
+  node.propose(Write { number: 1, event: :unlock }, edit out)
+  node.receive(1, Message { term: 1, body: :accepted(2) }, edit out)
+  _ = out.take_packets()
+
+  node.receive(1, Message { term: 1, body: each(:accepted(1), :refused(0)) }, edit out)
+  expect node.is_caught_up() and out.packets.is_empty()
+}
+
 test "a follower commits only what the append shows to be the leader's" {
   var node = Node.new(0, 0, [0, 1, 2], random.new(1)), out = Outbox.new(0)
   for _ in 0..2 { node.log.push(Entry { term: 1 }) }
