@@ -107,6 +107,21 @@ test "a write starts the idle time again" {
   expect trio.modes() == [:awake, :awake, :awake]
 }
 
+test "waking starts the idle time again" {
+  var trio = sleeping_trio()
+  trio.wake(0)
+  trio.run(ticks.idle - 1)
+  expect trio.modes() == [:awake, :awake, :awake]
+}
+
+test "a message from an older term doesn't wake a sleeper" {
+  var sleeper = copy sleeping_trio().replicas[each(0, 1)]
+  var out = Outbox.new(sleeper.node.id)
+  candidacy = Candidacy { round: :real, log_size: 0, last_term: 0 }
+  expect not sleeper.receive(2, Message { term: 0, body: :ask_vote(candidacy) }, edit out)
+  expect sleeper.held.is_empty()
+}
+
 test "a sleeping follower names its leader without waking" {
   var trio = sleeping_trio(), out = Outbox.new(1)
   expect trio.replicas[1].submit(unlock, edit out) == :not_leader(0)

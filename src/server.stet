@@ -109,6 +109,7 @@ pub fn Server.new(id: ServerId, config: Config, edit rng: random.Rng) -> Server 
 // Comes back after a crash with only what's on disk: the boot count, and each term, vote and log.
 pub fn Server.restart(edit self) {
   claim @boot_count() == (old self).boot_count() + 1
+  claim @liveness == Liveness.new(@config.servers) and @out.packets.is_empty()
   claim every group, replica in @replicas { replica.mode is :unstarted and @queue.has(group) }
   claim every group, was in old @replicas {
     @replicas.get(group) is some(replica) and replica.is_restart_of(was)

@@ -158,3 +158,41 @@ test "each restart raises the boot count, and loses the packets that hadn't left
     expect server.out.packets.map(packet => Int(packet.boot)) == [boot, boot]
   }
 }
+
+test "a follower that wakes for a failed leader forgets it, and so may vote at once" {
+  var server = follower()
+  has_restarted = each(true, false)
+  if has_restarted {
+    server.hear(1, :alive, boot: 1)
+    expect server.run(1, [2], :leader_restarted) == [[0, 2]]
+  } else {
+    expect server.run(ticks.suspect, [2], :leader_suspected) == [[0, 2]]
+  }
+
+  candidacy = Candidacy { round: :trial, log_size: 1, last_term: 1 }
+  server.hear(2, :raft(0, Message { term: 1, body: :ask_vote(candidacy) }))
+  expect server.out.packets.last()?.payload == :raft(0, Message { term: 1, body: :vote(:trial) })
+}
+
+test "a write, a message and a restart share one queue, which notes when each joined it" {
+  // It wins group 0, and puts that to sleep.
+  var server = follower(first_asleep: 1)
+  while server.replicas[0].node.role is :follower { _ = server.run(1, [1, 2], :write) }
+  server.hear(1, :raft(0, Message { term: 1, body: :vote(:trial) }))
+  server.hear(1, :raft(0, Message { term: 2, body: :vote(:real) }))
+  for peer in 1..=2 {
+    server.hear(peer, :raft(0, Message { term: 2, body: :accepted(2) }))
+  }
+
+  expect server.run(2 * ticks.idle, [1, 2], :write).is_empty()
+
+  now = server.uptime
+  expect server.submit(0, Write { number: 1, event: :unlock }) == :needs_waking
+  server.hear(1, :raft(2, first_append()))
+  server.hear(2, :alive, boot: 1)
+  expect server.queue.waiting.first_items(3) == [
+    WakeUp { group: 0, reason: :write, queued_at: now },
+    WakeUp { group: 2, reason: :leader_message, queued_at: now },
+    WakeUp { group: 1, reason: :leader_restarted, queued_at: now },
+  ]
+}
