@@ -87,3 +87,16 @@ test "groups go back to sleep even if the queue takes longer than the idle time"
   expect cluster.tally.most_woken_at_once == 1 and cluster.tally.longest_queue_wait > ticks.idle
   expect cluster.sleeping_groups() == config.groups
 }
+
+test "whether a group is asleep goes by its running replicas, and it needs at least one" {
+  var cluster = sleeping_cluster(1)
+  cluster.begin(:crash, 0)
+  cluster.end(:crash, 0)
+  expect not cluster.is_asleep(0)
+
+  cluster.begin(:crash, 0)
+  expect cluster.is_asleep(0)
+
+  for id in 1..=2 { cluster.begin(:crash, id) }
+  expect not cluster.is_asleep(0) and cluster.is_asleep(1)
+}

@@ -27,6 +27,15 @@ test "a day has what was asked for, with rush hours, and is the same for the sam
   expect plan == drawn(day, 1) and plan != drawn(day, 2)
 }
 
+test "rides peak at 08:00 and 17:00, on the second day too" {
+  plan = drawn(Demand { ..day, length: 48 * ticks.per_hour, rides: 10_000 }, 1)
+  hours = plan.rides.map(ride => ride.start / ticks.per_hour)
+  counts = List.filled_by(48, hour => hours.count(start => start == hour))
+  for today in counts.chunks(24) {
+    expect today[..12].find_max_by(rides => rides) == 8 and today.find_max_by(rides => rides) == 17
+  }
+}
+
 test "nothing is booked twice, even when demand can't be met" (seed: u32) {
   crowded = Demand { ..day, length: ticks.per_hour, scooters: 3, rides: 100, crashes: 100 }
   plan = drawn(crowded, seed)
