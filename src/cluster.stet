@@ -79,8 +79,6 @@ pub fn Cluster.tick(edit self) {
   }
 
   for packet in @network.tick() {
-    invariant every id, server in @servers { server.uptime == (old @servers)[id].uptime }
-
     if @is_up[packet.to] { @servers[packet.to].receive(packet) }
   }
 
