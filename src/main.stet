@@ -2,17 +2,24 @@
 import cli
 import io
 import random
+import ./cluster { Cluster }
 import ./day
 import ./network { Faults, Percent }
 import ./plan { Demand, Plan }
 import ./raft { Node }
 import ./replica { Replica }
 import ./report
-import ./server { Config }
+import ./server { Config, Server }
 import ./ticks
 
 // In the whole program, only a sleep message commits anything outside Raft's own rules.
 claim never uses Node.commit_all except [Replica.receive_sleep]
+
+// There's no way around the claims that follow a message from the network to its Raft node.
+claim never uses Server.receive except [Cluster.tick]
+claim never uses Replica.receive_sleep except [Server.receive]
+claim never uses Replica.receive except [Server.receive]
+claim never uses Node.receive except [Replica.receive, Replica.wake]
 
 type Count = u32 where it >= 1, "must be at least 1"
 type Length = Duration where it >= 1s, "must be at least 1s"

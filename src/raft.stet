@@ -104,6 +104,8 @@ pub fn Node.forget_leader(edit self) {
 // Carries on after a pause. A leader then waits to hear from each follower again before it counts
 // that one as caught up, so it can't go back to sleep while a follower is still queued to wake.
 pub fn Node.resume(edit self, edit out: Outbox) {
+  claim before Node.send(_, _, body, _) { body is :append(_) }
+
   @reset_timer()
   if @role is :leader {
     for edit peer in @peers { peer.matched = 0 }
@@ -126,6 +128,7 @@ pub fn Node.is_caught_up(self) -> Bool {
 pub fn Node.is_heartbeat_due(self) -> Bool { @elapsed + 1 >= ticks.heartbeat }
 
 pub fn Node.tick(edit self, edit out: Outbox) {
+  claim before Node.send(_, _, body, _) { body is :append(_) | :ask_vote(_) }
   claim out.sleep_packets() == (old out).sleep_packets()
 
   if @role is :leader {
@@ -234,6 +237,7 @@ pub fn Node.receive(edit self, from: ServerId, message: Message, edit out: Outbo
 // Starts to replicate a write, unless it's a retry of one that the log already has.
 pub fn Node.propose(edit self, write: Write, edit out: Outbox) {
   require @role is :leader
+  claim before Node.send(_, _, body, _) { body is :append(_) }
 
   if @log.has_write(write) { return }
   @log.push(Entry { term: @term, write })
@@ -259,6 +263,10 @@ spec fn Node.may_say(self, to: ServerId, body: Body) -> Bool {
 
 fn Node.send(self, to: ServerId, take body: Body, edit out: Outbox) {
   proved require @may_say(to, body)
+  claim out.packets.last() is some(packet)
+    and packet.to == to
+    and out.packets == old out.packets + [packet]
+    and packet.payload == :raft(@group, Message { term: @term, body })
 
   out.send(to, :raft(@group, Message { term: @term, body }))
 }

@@ -19,6 +19,12 @@ pub data Config {
 
 // Groups are dealt round the servers, so each server holds about the same number.
 pub fn Config.members(self, group: GroupId) -> List<ServerId> {
+  // No server counts twice toward a majority.
+  claim result.size == @replicas
+  claim every at, member in result {
+    every earlier in 0..at { result[earlier] != member }
+  }
+
   List.filled_by(@replicas, offset => ServerId((group + offset) % @servers))
 }
 
