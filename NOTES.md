@@ -20,6 +20,7 @@
 
 ## Other rules that a user would notice
 - A crash loses nothing that was on disk: each term, vote, log and commit point, and the boot count.
+  It loses the wake queue, messages held for sleepers, and what the server knew of the others.
 - A restarted server wakes all its replicas, since it can't know what it missed. So does a new one,
   which the report counts as "first start".
 - A group that's already queued keeps its place, and is reported under its first reason.
