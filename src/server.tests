@@ -196,3 +196,16 @@ test "a write, a message and a restart share one queue, which notes when each jo
     WakeUp { group: 1, reason: :leader_restarted, queued_at: now },
   ]
 }
+
+test "a delayed sleep message doesn't silence a newer term that arrived during the sleep" {
+  var server = follower()
+  heartbeat = Append { after: 1, after_term: 1, entries: [], committed: 1 }
+  server.hear(1, :raft(0, Message { term: 3, body: :append(heartbeat) }))
+
+  // Two packets that server 1 sent earlier arrive late, one before the group wakes and one after.
+  server.hear(1, :raft(0, Message { term: each(1, 2), body: :append(heartbeat) }))
+  expect server.run(1, [1, 2], :leader_message) == [[0]]
+  server.hear(1, :sleep(0, sleep))
+  expect server.replicas[0].mode is :awake
+  expect server.replicas[0].node.term == 3
+}
