@@ -148,6 +148,7 @@ spec fn Node.holds(self, append: Append) -> Bool {
 }
 
 pub fn Node.receive(edit self, from: ServerId, message: Message, edit out: Outbox) {
+  claim @term >= message.term
   claim out.sleep_packets() == (old out).sleep_packets()
 
   // A vote only counts if that member cast it, in this round of this term.

@@ -34,6 +34,11 @@ pub type Replica {
 
   claim every method { @node.keeps_promises_of(old @node) }
 
+  // Only a crash makes it forget a term that it has heard of, and once awake it has acted on them
+  // all.
+  claim every method except [restart] { @remembers_terms_of(old self) }
+  claim if @mode is :awake { @held.is_empty() }
+
   // There's no other way to fall asleep.
   claim every method except [tick, receive_sleep] {
     if @mode is :asleep { old @mode is :asleep }
@@ -46,6 +51,16 @@ pub fn Replica.sleeps_under(self, leader: ServerId) -> Bool {
 }
 
 pub spec fn Replica.needs_waking(self) -> Bool { @mode is :unstarted or not @held.is_empty() }
+
+// Whether it has reached that term or a later one, or holds a message that will take it there.
+pub spec fn Replica.has_heard_of(self, term: Int) -> Bool {
+  @node.term >= term or any _, message in @held { message.term >= term }
+}
+
+pub spec fn Replica.remembers_terms_of(self, earlier: Replica) -> Bool {
+  @has_heard_of(earlier.node.term)
+    and every _, message in earlier.held { @has_heard_of(message.term) }
+}
 
 // Only what was on disk survives a crash, and held messages were only in memory.
 pub spec fn Replica.is_restart_of(self, earlier: Replica) -> Bool {
@@ -131,6 +146,7 @@ pub fn Replica.receive(edit self, from: ServerId, message: Message, edit out: Ou
   }
 
   // A sleeper never ignores a newer term.
+  claim @has_heard_of(message.term)
   claim if @mode is not :awake and message.term > @node.term {
     result and @held.get(from) == message
   }

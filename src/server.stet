@@ -79,6 +79,13 @@ pub type Server {
     }
   }
 
+  // Only a restart makes one forget a term that it has heard of.
+  claim every pub method except [restart] {
+    every group, was in old @replicas {
+      @replicas.get(group) is some(replica) and replica.remembers_terms_of(was)
+    }
+  }
+
 spec fn has_queued_groups_of(
   replicas: Map<GroupId, Replica>,
   queue: WakeQueue,
@@ -166,10 +173,11 @@ pub fn Server.receive(edit self, packet: Packet) {
     from == packet.from and packet.payload == :raft(replica.node.group, message)
   }
 
-  // A delayed sleep message can't silence a newer term: it changes no replica that's in one.
+  // A delayed sleep message can't silence a newer term: it changes no replica that has heard of
+  // one.
   claim if packet.payload is :sleep(_, sleep) {
     every group, was in old @replicas {
-      if was.node.term > sleep.term { identical(@replicas[group], was) }
+      if was.has_heard_of(sleep.term + 1) { identical(@replicas[group], was) }
     }
   }
 
@@ -199,6 +207,11 @@ pub fn Server.receive(edit self, packet: Packet) {
   // News of a restart queues every group that was asleep under that server.
   claim if packet.boot > old @liveness.contacts[packet.from].boot {
     has_queued_groups_of(old @replicas, @queue, packet.from)
+  }
+
+  // A Raft message's term is always heard.
+  claim if is_current and packet.payload is :raft(group, message) {
+    @replicas.get(group) is some(replica) and replica.has_heard_of(message.term)
   }
 
   // A message from a newer term queues its group, if that isn't awake.
