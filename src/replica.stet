@@ -20,8 +20,8 @@ pub type Replica {
   may_sleep: Bool,  // This is only false in the run that measures what sleep saves.
   idle_ticks: Size = 0,
 
-  // The latest message from each peer that's waiting for this replica to wake. Dropping the earlier
-  // ones is no worse than the network losing them.
+  // For each peer, the latest message of its newest term that's waiting for this replica to wake.
+  // Dropping the others is no worse than the network losing them.
   held: Map<ServerId, Message> = Map(),
 }
   // Nothing sleeps with an uncommitted entry.
@@ -148,7 +148,7 @@ pub fn Replica.receive(edit self, from: ServerId, message: Message, edit out: Ou
   // A sleeper never ignores a newer term.
   claim @has_heard_of(message.term)
   claim if @mode is not :awake and message.term > @node.term {
-    result and @held.get(from) == message
+    result and @held.get(from) is some(kept) and (kept == message or kept.term > message.term)
   }
 
   if @mode is :awake {
@@ -157,7 +157,8 @@ pub fn Replica.receive(edit self, from: ServerId, message: Message, edit out: Ou
   }
 
   if not @is_worth_waking_for(message) { return false }
-  @held[from] = message
+  is_superseded = @held.get(from) is some(waiting) and waiting.term > message.term
+  if not is_superseded { @held[from] = message }
   true
 }
 
