@@ -146,6 +146,7 @@ pub fn Server.take_packets(edit self) -> List<Packet> {
 pub fn Server.submit(edit self, group: GroupId, write: Write) -> Answer {
   claim every any_group: GroupId { @is_awake(any_group) == (old self).is_awake(any_group) }
   claim if result is :needs_waking { @queue.has(group) }
+  claim before WakeQueue.add(_, wake_up) { wake_up.group == group and wake_up.reason is :write }
 
   // A scooter is only told that its write is committed if its own group's log says so.
   claim if result is :committed {
@@ -159,6 +160,21 @@ pub fn Server.submit(edit self, group: GroupId, write: Write) -> Answer {
   }
 
   answer
+}
+
+// Whether the reason for a wake-up is true of the packet that caused it.
+spec fn Server.has_cause(self, wake_up: WakeUp, packet: Packet) -> Bool {
+  replica = @replicas.get(wake_up.group) else return false
+  if wake_up.reason is :leader_restarted {
+    return packet.boot > @liveness.contacts[packet.from].boot and replica.sleeps_under(packet.from)
+  }
+
+  :raft(group, message) = packet.payload else return false
+  group == wake_up.group and match wake_up.reason {
+    :leader_message => message.body is :append(_)
+    :election => message.body is :ask_vote(_)
+    else => false
+  }
 }
 
 pub fn Server.receive(edit self, packet: Packet) {
@@ -221,6 +237,8 @@ pub fn Server.receive(edit self, packet: Packet) {
     }
   }
 
+  claim before WakeQueue.add(_, wake_up) { (old self).has_cause(wake_up, packet) }
+
   match @liveness.hear(packet.from, packet.boot) {
     :earlier_boot => return
     :restarted => queue_groups_of(packet.from, @replicas, edit @queue, :leader_restarted, @uptime)
@@ -273,6 +291,15 @@ pub fn Server.tick(edit self) -> List<WakeUp> {
         and contact.silent_ticks
           == if was.silent_ticks < ticks.suspect { was.silent_ticks + 1 } else { was.silent_ticks }
     }
+  }
+
+  // A tick only queues a group whose leader has been silent for too long.
+  claim before WakeQueue.add(_, wake_up) {
+    wake_up.reason is :leader_suspected
+      and (old @replicas).get(wake_up.group) is some(replica)
+      and any other, contact in old @liveness.contacts {
+        replica.sleeps_under(other) and contact.silent_ticks + 1 >= ticks.suspect
+      }
   }
 
   @watch_other_servers()
