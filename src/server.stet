@@ -6,7 +6,7 @@ import ./raft { Node }
 import ./replica { Answer, Replica }
 import ./ticks
 import ./wake_queue { Limit, Reason, WakeQueue, WakeUp }
-import ./wire { GroupId, Outbox, Packet, ServerId, Write }
+import ./wire { Body, GroupId, Outbox, Packet, ServerId, Write }
 
 // What every server is told about the cluster.
 pub data Config {
@@ -173,6 +173,7 @@ spec fn Server.has_cause(self, wake_up: WakeUp, packet: Packet) -> Bool {
   group == wake_up.group and match wake_up.reason {
     :leader_message => message.body is :append(_)
     :election => message.body is :ask_vote(_)
+    :newer_term => message.term > replica.node.term
     else => false
   }
 }
@@ -250,14 +251,21 @@ pub fn Server.receive(edit self, packet: Packet) {
     :raft(group, message) => {
       edit replica = @replicas.get(group) else panic("only a group's members are sent its messages")
       if replica.receive(packet.from, message, edit @out) {
-        reason: Reason = if message.body is :ask_vote(_) { :election } else { :leader_message }
-        @queue.add(WakeUp { group, reason, queued_at: @uptime })
+        @queue.add(WakeUp { group, reason: reason_to_wake(message.body), queued_at: @uptime })
       }
     }
     :sleep(group, sleep) => {
       edit replica = @replicas.get(group) else panic("only a group's members are sent its messages")
       replica.receive_sleep(packet.from, sleep)
     }
+  }
+}
+
+fn reason_to_wake(body: Body) -> Reason {
+  match body {
+    :append(_) => :leader_message
+    :ask_vote(_) => :election
+    :vote(_) | :accepted(_) | :refused(_) | :outdated => :newer_term  // No other answer is held.
   }
 }
 

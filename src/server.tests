@@ -210,11 +210,11 @@ test "a delayed sleep message doesn't silence a newer term that arrived during t
   expect server.replicas[0].node.term == 3
 }
 
-test "a sleeper that's told its term is over isn't said to have heard from a leader or a candidate" {
+test "a sleeper that's told its term is over wakes for that reason, and enters the new term" {
   var server = follower()
 
   // Server 2 doesn't lead group 0. It's answering a request that this server sent before it slept.
   server.hear(2, :raft(0, Message { term: 2, body: :outdated }))
-  expect server.queued() == [0]
-  expect server.queue.waiting[0].reason is not :leader_message | :election
+  expect server.run(1, [1, 2], :newer_term) == [[0]]
+  expect server.replicas[0].node.term == 2
 }

@@ -5,6 +5,7 @@ pub table Reason   | label: Str                  | is_leader_lost: Bool {
   write            | "a scooter's write"         | false
   leader_message   | "a message from the leader" | false
   election         | "a call for an election"    | false
+  newer_term       | "news of a newer term"      | false
   leader_suspected | "leader's server suspected" | true
   leader_restarted | "leader's server restarted" | true
   own_restart      | "own server restarted"      | false

@@ -6,7 +6,7 @@ expect_line() {
   grep -qE -- "$2" "$1" || { echo "expected '$2' in:"; cat "$1"; exit 1; }
 }
 
-# The default day has every reason for waking, keeps to the limit, and saves most of the messages.
+# The default day has each common reason for waking, keeps to the limit, and saves most of the messages.
 "$PROGRAM" > day
 for reason in "a scooter's write" 'a message from the leader' 'a call for an election' \
   "leader's server suspected" "leader's server restarted" 'own server restarted'; do
@@ -23,6 +23,7 @@ terrible='--no-baseline --length 6h --wake-limit 1 --crashes 100 --partitions 50
 "$PROGRAM" $terrible > second
 cmp first second
 expect_line first 'in one tick: 1 \(the limit is 1\)'
+expect_line first '^news of a newer term +[1-9]'
 expect_line first '^audit of the logs +passed$'
 
 # A report that can't be written ends with exit code 3.

@@ -12,6 +12,7 @@ Wake-up reason             Replicas woken
 a scooter's write                       2
 a message from the leader               4
 a call for an election                  1
+news of a newer term                    0
 leader's server suspected               6
 leader's server restarted               0
 own server restarted                   12
