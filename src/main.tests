@@ -31,6 +31,15 @@ test "on a dead network, the writes are reported as waiting" with scenarios {
   })
 }
 
+test "if every server is down for the whole run, the savings have no share" with scenarios {
+  with_tool(() => {
+    result = run_command("{small} --length 1s --crashes 200")
+    expect result.exit_code == 0
+    expect result.stdout.lines().first_where(line => line.starts_with("Sleep"))
+      == "Sleep saved 0 messages."
+  })
+}
+
 table OneFault | arguments: Str                  | faults: Faults {
   loss         | "--loss 30 --late 0 --repeat 0" | Faults { loss: 30 }
   late         | "--loss 0 --late 30 --repeat 0" | Faults { late: 30 }
