@@ -113,7 +113,11 @@ fn add_column(edit rows: List<List<Text>>, title: Str, cells: [Text]) {
 
 fn figures(rows: [List<Text>]) -> Text { unicode.format_table(rows, [:left, :right, :right]) }
 
-fn percent(part: Int, whole: Int) -> Text { "{(100.0 * F64(part) / F64(whole)).to_fixed(1)}%" }
+fn percent(part: Int, whole: Int) -> Text {
+  proved require whole != 0
+
+  "{(100.0 * F64(part) / F64(whole)).to_fixed(1)}%"
+}
 
 fn seconds(tick_count: Int) -> Text { "{(F64(tick_count) / F64(ticks.per_second)).to_fixed(1)} s" }
 
