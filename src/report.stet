@@ -73,8 +73,9 @@ fn messages(tally: Tally, baseline: Tally?) -> Text {
   add_column(edit rows, "Always awake", message_counts(awake))
   saved = awake.total_sent() - tally.total_sent()
   verb = if saved >= 0 { "saved" } else { "added" }
-  share = percent(saved.abs(), awake.total_sent())
-  figures(rows) + "Sleep {verb} {saved.abs().with_commas()} messages ({share}).\n"
+  whole = awake.total_sent()
+  share = if whole == 0 { "" } else { " ({percent(saved.abs(), whole)})" }
+  figures(rows) + "Sleep {verb} {saved.abs().with_commas()} messages{share}.\n"
 }
 
 fn message_counts(tally: Tally) -> List<Text> {
