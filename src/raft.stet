@@ -61,6 +61,13 @@ pub type Node {
     }
   }
 
+  // No vote is carried over into another round or term.
+  claim every pub method except [receive] {
+    if @role is :candidate(_) and (@role != old @role or @term != old @term) {
+      every peer in @peers { not peer.has_voted }
+    }
+  }
+
 pub spec fn Node.others(self) -> [ServerId] { @peers.map(peer => peer.server) }
 
 // A member never goes back to an older term, changes its vote within a term, or takes back or
