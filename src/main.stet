@@ -11,6 +11,7 @@ import ./replica { Replica }
 import ./report
 import ./server { Config, Server }
 import ./ticks
+import ./wire { Outbox }
 
 // In the whole program, only a sleep message commits anything outside Raft's own rules.
 claim never uses Node.commit_all except [Replica.receive_sleep]
@@ -20,6 +21,9 @@ claim never uses Server.receive except [Cluster.tick]
 claim never uses Replica.receive_sleep except [Server.receive]
 claim never uses Replica.receive except [Server.receive]
 claim never uses Node.receive except [Replica.receive, Replica.wake]
+
+// Nor around those on what a Raft node may say.
+claim never uses Outbox.send_raft except [Node.send]
 
 type Count = u32 where it >= 1, "must be at least 1"
 type Length = Duration where it >= 1s, "must be at least 1s"

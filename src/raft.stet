@@ -276,7 +276,7 @@ fn Node.send(self, to: ServerId, take body: Body, edit out: Outbox) {
     and out.packets == old out.packets + [packet]
     and packet.payload == :raft(@group, Message { term: @term, body })
 
-  out.send(to, :raft(@group, Message { term: @term, body }))
+  out.send_raft(to, @group, Message { term: @term, body })
 }
 
 fn Node.peer_index(self, server: ServerId) -> Size {

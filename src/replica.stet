@@ -127,7 +127,7 @@ pub fn Replica.tick(edit self, edit out: Outbox) {
   if @idle_ticks >= ticks.idle and @node.is_heartbeat_due() {
     @mode = :asleep
     sleep = Sleep { term: @node.term, log_size: @node.log.size() }
-    for peer in @node.peers { out.send(peer.server, :sleep(@node.group, sleep)) }
+    for peer in @node.peers { out.send_sleep(peer.server, @node.group, sleep) }
   } else {
     @node.tick(edit out)
   }

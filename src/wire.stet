@@ -60,7 +60,17 @@ pub type Outbox {
 
 pub fn Outbox.new(from: ServerId, boot: Size = 0) -> Outbox { Outbox { from, boot } }
 
-pub fn Outbox.send(edit self, to: ServerId, take payload: Payload) {
+pub fn Outbox.send_alive(edit self, to: ServerId) { @send(to, :alive) }
+
+pub fn Outbox.send_raft(edit self, to: ServerId, group: GroupId, take message: Message) {
+  @send(to, :raft(group, message))
+}
+
+pub fn Outbox.send_sleep(edit self, to: ServerId, group: GroupId, sleep: Sleep) {
+  @send(to, :sleep(group, sleep))
+}
+
+fn Outbox.send(edit self, to: ServerId, take payload: Payload) {
   @packets.push(Packet { from: @from, to, boot: @boot, payload })
 }
 
