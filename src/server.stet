@@ -61,6 +61,11 @@ pub type Server {
     }
   }
 
+  // Nobody jumps the queue: outside a tick or a restart, it only grows at the back.
+  claim every pub method except [tick, restart] {
+    (old @queue.waiting).is_prefix_of(@queue.waiting)
+  }
+
   claim every method { @id == old @id and @config == old @config }
   claim every method except [restart] { @boot_count() == (old self).boot_count() }
 
