@@ -25,6 +25,11 @@ claim never uses Node.receive except [Replica.receive, Replica.wake]
 // Nor around those on what a Raft node may say.
 claim never uses Outbox.send_raft except [Node.send]
 
+// Nor around the wake limit, which is claimed of a server's one turn in each of the cluster's
+// ticks.
+claim never uses Replica.wake except [Server.tick]
+claim never uses Server.tick except [Cluster.tick]
+
 type Count = u32 where it >= 1, "must be at least 1"
 type Length = Duration where it >= 1s, "must be at least 1s"
 
