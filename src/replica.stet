@@ -39,6 +39,14 @@ pub type Replica {
   claim every method except [restart] { @remembers_terms_of(old self) }
   claim if @mode is :awake { @held.is_empty() }
 
+  // A sleeping follower knows its leader, so there's always a server whose failure will wake it.
+  claim if @mode is :asleep and @node.role is not :leader { @node.leader is not none }
+
+  // One that isn't awake stays just as it is, under the same leader, until it wakes or restarts.
+  claim every pub method except [wake, restart] {
+    if old @mode is not :awake { @mode == old @mode and identical(@node, old @node) }
+  }
+
   // There's no other way to fall asleep.
   claim every method except [tick, receive_sleep] {
     if @mode is :asleep { old @mode is :asleep }
