@@ -4,6 +4,7 @@ import io
 import random
 import ./cluster { Cluster }
 import ./day
+import ./log { Log }
 import ./network { Faults, Percent }
 import ./plan { Demand, Plan }
 import ./raft { Node }
@@ -22,7 +23,9 @@ claim never uses Replica.receive_sleep except [Server.receive]
 claim never uses Replica.receive except [Server.receive]
 claim never uses Node.receive except [Replica.receive, Replica.wake]
 
-// Nor around those on what a Raft node may say.
+// Nor around those on what a Raft node may store or say.
+claim never uses Log.merge except [Node.receive]
+claim never uses Log.push except [Node.lead, Node.propose]
 claim never uses Outbox.send_raft except [Node.send]
 
 // Nor around the wake limit, which is claimed of a server's one turn in each of the cluster's

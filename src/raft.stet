@@ -226,6 +226,11 @@ pub fn Node.receive(edit self, from: ServerId, message: Message, edit out: Outbo
     }
   }
 
+  // What it stores is the append's own entries, writes and all, at the place that the append names.
+  claim before Log.merge(_, after, entries) {
+    message.body is :append(append) and after == append.after and entries == append.entries
+  }
+
   if message.term < @term {
     if message.body.is_request() { @send(from, :outdated, edit out) }
     return
