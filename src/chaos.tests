@@ -7,7 +7,7 @@ import ./network { Faults }
 import ./replica { Replica }
 import ./server { Config }
 import ./ticks
-import ./wire { Entry, GroupId, ServerId, Term }
+import ./wire { Entry, GroupId, Packet, ServerId, Term }
 
 type World {
   cluster: Cluster,
@@ -146,25 +146,69 @@ table Weather | faults: Faults {
   storm       | Faults { loss: 30, late: 30, repeat: 30 }
 }
 
+fn draw_config(groups: Size, edit rng: random.Rng) -> Config {
+  servers = 3 + rng.below(3)
+  replicas = 2 + rng.below(servers - 1)
+  Config { servers, groups, replicas, wake_limit: 1 + rng.below(2) }
+}
+
+fn World.disturb(edit self, edit rng: random.Rng) {
+  id = rng.below(@cluster.config.servers)
+  match rng.below(8) {
+    0 => @break_server(id, :crash)
+    1 => @break_server(id, :partition)
+    2 | 3 => @fleet.record(rng.below(@cluster.config.groups), :position, @cluster.now)
+    else => @mend_server(id)
+  }
+}
+
+// Short pauses make events collide, and long ones leave time to fall asleep.
+fn draw_pause(edit rng: random.Rng) -> Size {
+  longest = if rng.chance(0.5) { ticks.per_second } else { 2 * ticks.idle }
+  rng.below(longest)
+}
+
 test "the rules hold through any faults, and the cluster recovers" (seed: u32, weather: Weather) {
   set_time_limit(120s)
   var rng = random.stream(seed, 1)
-  servers = 3 + rng.below(3)
-  replicas = 2 + rng.below(servers - 1)
-  config = Config { servers, groups: 6, replicas, wake_limit: 1 + rng.below(2) }
-  var world = World.new(config, weather.faults, seed)
+  var world = World.new(draw_config(6, edit rng), weather.faults, seed)
   for _ in 0..60 {
-    id = rng.below(servers)
-    match rng.below(8) {
-      0 => world.break_server(id, :crash)
-      1 => world.break_server(id, :partition)
-      2 | 3 => world.fleet.record(rng.below(6), :position, world.cluster.now)
-      else => world.mend_server(id)
-    }
+    world.disturb(edit rng)
+    world.run(draw_pause(edit rng))
+  }
 
-    // Short steps make events collide, and long ones leave time to fall asleep.
-    longest = if rng.chance(0.5) { ticks.per_second } else { 2 * ticks.idle }
-    world.run(rng.below(longest))
+  world.expect_recovery()
+}
+
+// The packets that the network will deliver in the next tick.
+fn World.arriving(self) -> List<Packet> {
+  var network = copy @cluster.network
+  network.tick()
+}
+
+fn World.send_again(edit self, packet: Packet) {
+  @cluster.network.send(packet)
+  @crashed_at[packet.from] = @cluster.now  // It may put off the suspicion of its sender.
+}
+
+// The network's own delays are shorter than the idle time, so they never carry a sleep message
+// past the next one. These come from any earlier sleep, term or boot.
+test "the rules hold if any old packet may arrive again" (seed: u32, weather: Weather) {
+  set_time_limit(120s)
+  var rng = random.stream(seed, 1)
+  var world = World.new(draw_config(2, edit rng), weather.faults, seed)
+  var sleeps = List<Packet>(), others = List<Packet>()
+  for _ in 0..40 {
+    world.disturb(edit rng)
+    for _ in 0..draw_pause(edit rng) {
+      for packet in take world.arriving() {
+        if packet.payload is :sleep(_, _) { sleeps.push(packet) } else { others.push(packet) }
+      }
+
+      if rng.chance(0.2) and rng.choice(sleeps) is some(packet) { world.send_again(packet) }
+      if rng.chance(0.2) and rng.choice(others) is some(packet) { world.send_again(packet) }
+      world.run(1)
+    }
   }
 
   world.expect_recovery()
