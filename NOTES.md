@@ -3,10 +3,20 @@
 ## Open questions about the spec
 - **Is the wake limit for each server, or for the whole cluster?** For each server, since servers
   share no counter. A wake-up is one server waking its replica of one group, whatever the reason, so
-  a write to a sleeping group of three costs three wake-ups, one on each server.
-- **May a group sleep while a follower is down?** No. "Once the followers are caught up" is read as
-  all of them, so a group that wakes during an outage stays awake until that server is back. A group
-  that's already asleep stays asleep when a follower's server fails.
+  a write to a sleeping group of three costs three wake-ups, one on each server. Five servers with a
+  limit of 8 can make 40 in a tick. The alternative is to split one limit among the servers.
+- **May a group sleep while a follower is down?** Only if that follower had already acknowledged the
+  whole log. "Once the followers are caught up" is read as all of them, so a group that wakes or is
+  written to during an outage stays awake until that server is back. A group that's already asleep
+  stays asleep when a follower's server fails. The alternative is to sleep on a majority.
+- **Should the run with no sleep send liveness signals?** It does, as if the servers sent them
+  before sleep was added. If they only exist for sleep, the savings are overstated: by little on the
+  default day (92.7% for 92.6%), but `--length 1h --scooters 10 --servers 20 --rides 5` reports 8.4%
+  saved where sleep would send nearly ten times as many messages.
+- **May a late heartbeat wake a group?** It does, though the spec only lists writes, restarts and
+  suspected failures, since a sleeping follower can't tell it from a leader that has woken. That's
+  safe, but the default day has 10,590 wake-ups, and 9,124 with `--late 0`. The alternative is for a
+  leader to number its sleeps, and put that number on its heartbeats.
 
 ## Rules that must always hold
 1. A group never sleeps with an uncommitted entry, and its leader only puts it to sleep once every
@@ -26,17 +36,23 @@
 - A group that's already queued keeps its place, and is reported under its first reason.
 - A write waits its turn in the same queue as everything else, so a low limit slows writes after a
   restart.
-- A follower that misses a sleep message calls an election, which wakes the leader. That's counted
-  as "a call for an election".
+- A follower that's awake under a sleeping leader calls an election, which wakes the leader. That's
+  counted as "a call for an election", even if the follower had only restarted, missed the sleep
+  message or been woken by a late heartbeat.
+- A sleeper that's told its term is over, in answer to an old request, is counted as "news of a
+  newer term".
+- "Groups awake" is counted at the end of each minute and of the run. A group is awake unless all
+  its replicas on running servers are asleep, and there's at least one.
 - A ride lasts 3 to 25 minutes, and writes an unlock, a position every 15 seconds and a lock. Rides
   peak at 08:00 and 17:00.
 - An outage lasts from 1 second to 10 minutes. Those of different servers may overlap, and a write
   with no majority waits.
 - A ride is left out if every scooter is taken, and an outage if every server already has one. The
-  report shows those that took place.
+  report shows those that began, and an outage's whole length even if the run ends first.
+- A partition loses the packets that are due during it. One that's sent during it may arrive later.
 - Scooters reach any running server directly, even one that's cut off. Their requests aren't counted
   as messages. Packets between servers are counted when sent, even if they're lost.
 - The run stops at `--length`, rounded down to a second. Writes still under way are reported as
   waiting.
-- A group needs at least 2 replicas. A count has to fit in 32 bits, and a run that's too large for
-  memory exits with 102.
+- A group needs at least 2 replicas. A count has to fit in 32 bits, and a run that's refused the
+  memory it needs exits with 102. There's no limit of its own, so the system may kill it first.

@@ -65,6 +65,25 @@ test "a restart that nobody had time to suspect leaves no group without a leader
   expect cluster.sleeping_groups() == groups
 }
 
+test "a group falls asleep without a follower that failed after it had caught up" (seed: u32) {
+  config = Config { servers: 3, groups: 1, wake_limit: 1 }
+  var cluster = Cluster.new(config, Faults {}, random.new(seed))
+  while not [0, 1, 2].any(id => cluster.replica(ServerId(id), 0).node.is_caught_up()) {
+    cluster.tick()
+  }
+
+  follower = cluster.servers.find_where(server => server.replicas[0].node.role is :follower)
+    else panic("a leader has followers")
+  failure = each(Failure.all)
+  cluster.begin(failure, follower)
+  cluster.run(settle)
+  expect cluster.servers.all(server => server.id == follower or server.replicas[0].mode is :asleep)
+
+  cluster.end(failure, follower)
+  cluster.run(settle)
+  expect cluster.is_asleep(0) and cluster.tally.woken(:election) == 1
+}
+
 test "a gap in the signals that's shorter than the suspicion time wakes nothing" {
   var cluster = sleeping_cluster(1)
   terms = cluster.terms()

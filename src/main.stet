@@ -28,8 +28,7 @@ claim never uses Log.merge except [Node.receive]
 claim never uses Log.push except [Node.lead, Node.propose]
 claim never uses Outbox.send_raft except [Node.send]
 
-// Nor around the wake limit, which is claimed of a server's one turn in each of the cluster's
-// ticks.
+// Nor around the wake limit, which is claimed of a server's tick.
 claim never uses Replica.wake except [Server.tick]
 claim never uses Server.tick except [Cluster.tick]
 

@@ -29,7 +29,7 @@ pub fn Network.new(servers: Size, faults: Faults, take rng: random.Rng) -> Netwo
   }
 }
 
-// A server that's cut off keeps running, but nothing reaches it and nothing that it sends arrives.
+// A server that's cut off keeps running, but a packet to or from it that's due meanwhile is lost.
 pub fn Network.cut_off(edit self, server: ServerId) { @is_cut_off[server] = true }
 
 pub fn Network.reconnect(edit self, server: ServerId) { @is_cut_off[server] = false }

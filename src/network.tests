@@ -36,3 +36,11 @@ test "a server that's cut off neither sends nor receives, until it's reconnected
   network.send(signal(0, 1))
   expect network.tick() + network.tick() == [signal(0, 1)]
 }
+
+test "a packet gets through if its sender is reconnected by the time that it's due" {
+  var network = Network.new(2, Faults {}, random.new(1))
+  network.cut_off(0)
+  network.send(signal(0, 1))
+  network.reconnect(0)
+  expect network.tick() + network.tick() == [signal(0, 1)]
+}
