@@ -34,8 +34,7 @@ pub type Replica {
 
   claim every method { @node.keeps_promises_of(old @node) }
 
-  // Only a crash makes it forget a term that it has heard of, and once awake it has acted on them
-  // all.
+  // Only a crash makes it forget a term that it has heard of. Once awake, it has acted on each.
   claim every method except [restart] { @remembers_terms_of(old self) }
   claim if @mode is :awake { @held.is_empty() }
 

@@ -195,8 +195,7 @@ pub fn Server.receive(edit self, packet: Packet) {
     from == packet.from and packet.payload == :raft(replica.node.group, message)
   }
 
-  // A delayed sleep message can't silence a newer term: it changes no replica that has heard of
-  // one.
+  // A delayed sleep message can't silence a newer term, even one that's only been heard of.
   claim if packet.payload is :sleep(_, sleep) {
     every group, was in old @replicas {
       if was.has_heard_of(sleep.term + 1) { identical(@replicas[group], was) }
