@@ -1,14 +1,6 @@
 # Notes
 
 ## Open questions about the spec
-- **Is the wake limit for each server, or for the whole cluster?** For each server, since servers
-  share no counter. A wake-up is one server waking its replica of one group, whatever the reason, so
-  a write to a sleeping group of three costs three wake-ups, one on each server. Five servers with a
-  limit of 8 can make 40 in a tick. The alternative is to split one limit among the servers.
-- **May a group sleep while a follower is down?** Only if that follower had already acknowledged the
-  whole log. "Once the followers are caught up" is read as all of them, so a group that wakes or is
-  written to during an outage stays awake until that server is back. A group that's already asleep
-  stays asleep when a follower's server fails. The alternative is to sleep on a majority.
 - **Should the run with no sleep send liveness signals?** It does, as if the servers sent them
   before sleep was added. If they only exist for sleep, the savings are overstated: by little on the
   default day (92.7% for 92.6%), but `--length 1h --scooters 10 --servers 20 --rides 5` reports 8.4%
@@ -20,15 +12,23 @@
 
 ## Rules that must always hold
 1. A group never sleeps with an uncommitted entry, and its leader only puts it to sleep once every
-   follower is caught up.
+   follower has acknowledged the whole log, whether or not that follower is still up. A majority
+   isn't enough.
 2. A delayed sleep message can't silence a newer term.
 3. When a server fails, every sleeping group that it led is queued for waking.
-4. No server wakes more groups in a tick than the limit.
+4. No server wakes more groups in a tick than the limit. The limit is for each server, so five
+   servers with a limit of 8 can make 40 wake-ups in a tick.
 5. A write that a scooter was told is committed is never lost, repeated or reordered.
 6. Once the faults stop, every write commits, and every idle group goes back to sleep, leaving only
    the liveness signals.
 
+The owner doesn't require proofs of agreement between servers, or of recovery.
+
 ## Other rules that a user would notice
+- A wake-up is one server waking its replica of one group, whatever the reason, so a write to a
+  sleeping group of three costs three wake-ups, one on each server.
+- A group that wakes or is written to during a follower's outage stays awake until that server is
+  back. One that's already asleep stays asleep when a follower's server fails.
 - A crash loses nothing that was on disk: each term, vote, log and commit point, and the boot count.
   It loses the wake queue, messages held for sleepers, and what the server knew of the others.
 - A restarted server wakes all its replicas, since it can't know what it missed. So does a new one,
@@ -54,5 +54,5 @@
   as messages. Packets between servers are counted when sent, even if they're lost.
 - The run stops at `--length`, rounded down to a second. Writes still under way are reported as
   waiting.
-- A group needs at least 2 replicas. A count has to fit in 32 bits, and a run that's refused the
-  memory it needs exits with 102. There's no limit of its own, so the system may kill it first.
+- A group needs at least 2 replicas. A count has to fit in 32 bits, and has no other maximum. A run
+  that's refused the memory it needs exits with 102, though the system may kill it first.
