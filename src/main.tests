@@ -1,16 +1,35 @@
 // These tests run the real main on a simulated machine.
 import server/scenarios { CommandResult, run_command, start_command }
 
-const short_day: [u8] = embed "../test/golden/short_day.txt"
+const golden_files = embed "../test/golden/"
 const small = "--scooters 6 --servers 3 --wake-limit 2"
+const no_outages = "--crashes 0 --partitions 0"
 
 fn with_tool(scene: fn()) { scenarios.run(main, autostart: false, scene) }
 
-test "the report of a short day" with scenarios {
+fn expect_report(file_name: Str, arguments: Str) {
+  (_, expected) = golden_files.first_where(((name, _)) => name == file_name)
+    else panic("the report is in test/golden")
   with_tool(() => {
-    result = run_command("{small} --length 20m --rides 2 --crashes 2 --partitions 1")
-    expect result == CommandResult { stdout: short_day.utf8_lossy() }
+    expect run_command(arguments) == CommandResult { stdout: expected.utf8_lossy() }
   })
+}
+
+test "the report of a short day" with scenarios {
+  expect_report("short_day.txt", "{small} --length 20m --rides 2 --crashes 2 --partitions 1")
+}
+
+test "liveness signals are only charged to the run with sleep" with scenarios {
+  (file_name, arguments) = each(
+    ("before_any_election.txt", "--length 2s"),
+    ("dead_network.txt", "--length 1m --scooters 1 --servers 3 --loss 100"),
+    (
+      "two_parked_scooters.txt",
+      "--length 10m --scooters 2 --servers 3 --loss 0 --late 0 --repeat 0 --seed 8",
+    ),
+  )
+
+  expect_report(file_name, "{arguments} --rides 0 {no_outages}")
 }
 
 test "without the baseline, no savings are claimed" with scenarios {
