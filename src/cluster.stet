@@ -19,6 +19,7 @@ pub type Cluster {
   pub network: Network,
 }
   claim @is_up.size == @servers.size and every id, server in @servers { server.id == id }
+  claim every server in @servers { server.config == @config }
 
 pub fn Cluster.new(config: Config, faults: Faults, take rng: random.Rng) -> Cluster {
   var servers = List<Server>()

@@ -30,3 +30,15 @@ test "without sleep, the same writes commit, and every group keeps up its heartb
   // Each second has 6 signals, and for each group 2 heartbeats and their 2 answers.
   expect outcome.hours[1] == Hour { samples: 10, messages: 600 * (6 + 4 * 4) }
 }
+
+test "on any network, only sleep is charged for liveness signals" (seed: u32, faults: Faults) {
+  var rng = random.new(seed)
+  servers = 3 + rng.below(6)
+  seconds = 1 + rng.below(90)
+  drawn = Config { ..config, servers, may_sleep: each(true, false) }
+  plan = Plan { length: seconds * ticks.per_second, rides: [], outages: [] }
+  signals = play(plan, drawn, faults, rng).tally.sent(:liveness)
+
+  // With sleep, every pair of servers keeps them up, even if the two share no group.
+  expect signals == if drawn.may_sleep { seconds * servers * (servers - 1) } else { 0 }
+}

@@ -32,6 +32,9 @@ claim never uses Outbox.send_raft except [Node.send]
 claim never uses Replica.wake except [Server.tick]
 claim never uses Server.tick except [Cluster.tick]
 
+// Nor around the claim on which servers send liveness signals.
+claim never uses Outbox.send_alive except [Server.tick]
+
 type Count = u32 where it >= 1, "must be at least 1"
 type Length = Duration where it >= 1s, "must be at least 1s"
 
@@ -82,6 +85,17 @@ fn main() -> u8 {
 
   claim before day.play(_, used_config, used_faults, _) {
     last cli.read<Options> returned given and given.sets(used_config, used_faults)
+  }
+
+  // The report compares a run that may sleep with one that may not.
+  claim before report.render(_, _, with_sleep, _) {
+    any day.play(_, used, _, _) returned played { used.may_sleep and played == with_sleep }
+  }
+
+  claim before report.render(_, _, _, always_awake) {
+    always_awake is none or any day.play(_, used, _, _) returned played {
+      not used.may_sleep and played == always_awake
+    }
   }
 
   options = cli.read<Options>("idle-groups") catch e { return cli.report(e) }

@@ -295,6 +295,9 @@ pub fn Server.tick(edit self) -> List<WakeUp> {
       or any _, replica in old @replicas { replica.may_announce(packet.payload) }
   }
 
+  // Liveness signals are a cost of sleep, so a server whose groups can't sleep sends none.
+  claim before Outbox.send_alive(_, _) { old @config.may_sleep }
+
   // Each tick of silence counts once toward suspicion, and no boot count is forgotten.
   claim every other, contact in @liveness.contacts {
     was = (old @liveness.contacts)[other]
