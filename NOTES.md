@@ -1,10 +1,6 @@
 # Notes
 
 ## Open questions about the spec
-- **Should the run with no sleep send liveness signals?** It does, as if the servers sent them
-  before sleep was added. If they only exist for sleep, the savings are overstated: by little on the
-  default day (92.7% for 92.6%), but `--length 1h --scooters 10 --servers 20 --rides 5` reports 8.4%
-  saved where sleep would send nearly ten times as many messages.
 - **May a late heartbeat wake a group?** It does, though the spec only lists writes, restarts and
   suspected failures, since a sleeping follower can't tell it from a leader that has woken. That's
   safe, but the default day has 10,590 wake-ups, and 9,124 with `--late 0`. The alternative is for a
@@ -21,6 +17,8 @@
 5. A write that a scooter was told is committed is never lost, repeated or reordered.
 6. Once the faults stop, every write commits, and every idle group goes back to sleep, leaving only
    the liveness signals.
+7. Liveness signals are only charged to the run with sleep, which sends them between every pair of
+   servers. The always-awake run sends none.
 
 The owner doesn't require proofs of agreement between servers, or of recovery.
 
@@ -52,6 +50,8 @@ The owner doesn't require proofs of agreement between servers, or of recovery.
 - A partition loses the packets that are due during it. One that's sent during it may arrive later.
 - Scooters reach any running server directly, even one that's cut off. Their requests aren't counted
   as messages. Packets between servers are counted when sent, even if they're lost.
+- The share that sleep saved or added is of the always-awake total. It may pass 100%, and is left
+  out if that total is 0.
 - The run stops at `--length`, rounded down to a second. Writes still under way are reported as
   waiting.
 - A group needs at least 2 replicas. A count has to fit in 32 bits, and has no other maximum. A run

@@ -27,8 +27,8 @@ test "without sleep, the same writes commit, and every group keeps up its heartb
   outcome = play(quiet_plan, Config { ..config, may_sleep: false }, Faults {}, random.new(1))
   expect outcome.latencies.size == 21 and outcome.tally.sent(:sleep) == 0
 
-  // Each second has 6 signals, and for each group 2 heartbeats and their 2 answers.
-  expect outcome.hours[1] == Hour { samples: 10, messages: 600 * (6 + 4 * 4) }
+  // Each second has 2 heartbeats and their 2 answers for each group, and nothing else.
+  expect outcome.hours[1] == Hour { samples: 10, messages: 600 * 4 * 4 }
 }
 
 test "on any network, only sleep is charged for liveness signals" (seed: u32, faults: Faults) {

@@ -339,7 +339,7 @@ fn boot_replicas(edit replicas: Map<GroupId, Replica>, reason: Reason) -> WakeQu
 fn Server.watch_other_servers(edit self) {
   for other in 0..@config.servers {
     if other == @id { continue }
-    if @uptime % ticks.liveness == 0 { @out.send_alive(other) }
+    if @config.may_sleep and @uptime % ticks.liveness == 0 { @out.send_alive(other) }
     if @liveness.miss(other) {
       queue_groups_of(other, @replicas, edit @queue, :leader_suspected, @uptime)
     }

@@ -21,18 +21,18 @@ total                                  43
 Most by one server in one tick: 2 (the limit is 2). Longest wait in a queue: 0.4 s.
 
 Messages          With sleep  Always awake
-heartbeats             5,776        11,361
-log entries            2,944         2,643
-acknowledgments        5,462        10,241
-elections                248           202
+heartbeats             5,776        11,369
+log entries            2,944         2,874
+acknowledgments        5,462        10,223
+elections                248           148
 sleep messages            12             0
-liveness signals       5,794         5,794
-total                 20,236        30,241
-Sleep saved 10,005 messages (33.1%).
+liveness signals       5,794             0
+total                 20,236        24,614
+Sleep saved 4,378 messages (17.8%).
 
 Writes              With sleep  Always awake
 committed                   98            98
 waiting at the end           0             0
 median time              0.8 s         0.8 s
-slowest time           111.6 s       111.6 s
+slowest time           111.6 s       111.4 s
 audit of the logs       passed        passed
