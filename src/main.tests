@@ -32,6 +32,22 @@ test "liveness signals are only charged to the run with sleep" with scenarios {
   expect_report(file_name, "{arguments} --rides 0 {no_outages}")
 }
 
+test "late heartbeats don't wake a parked scooter's group, and a ride still does" with scenarios {
+  (file_name, arguments) = each(
+    ("late_parked_seed_3.txt", "--length 2m --rides 0 --late 3 --seed 3"),
+    ("late_parked_seed_7.txt", "--length 2m --rides 0 --late 3 --seed 7"),
+    ("late_ride.txt", "--length 1h --rides 1 --late 2 --seed 7"),
+  )
+
+  one_group = "--scooters 1 --servers 3 --loss 0 --repeat 0 --no-baseline"
+  expect_report(file_name, "{arguments} {one_group} {no_outages}")
+}
+
+test "the report of a day with outages, and no late packets" with scenarios {
+  arguments = "--length 2h --scooters 20 --rides 30 --loss 5 --late 0 --no-baseline"
+  expect_report("nothing_late.txt", arguments)
+}
+
 test "without the baseline, no savings are claimed" with scenarios {
   with_tool(() => {
     result = run_command("{small} --length 2m --no-baseline")
