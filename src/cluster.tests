@@ -1,5 +1,6 @@
 import ./ticks
 import ./wake_queue { Limit }
+import ./wire { Packet }
 
 fn Cluster.run(edit self, tick_count: Int) {
   for _ in 0..tick_count { @tick() }
@@ -118,4 +119,25 @@ test "whether a group is asleep goes by its running replicas, and it needs at le
 
   for id in 1..=2 { cluster.begin(:crash, id) }
   expect not cluster.is_asleep(0) and cluster.is_asleep(1)
+}
+
+test "an idle cluster sleeps through repeats of every append that it ever sent" (seed: u32) {
+  config = Config { servers: 4, groups: 4, wake_limit: 2 }
+  var cluster = Cluster.new(config, Faults {}, random.new(seed)), appends = List<Packet>()
+  for _ in 0..settle {
+    var network = copy cluster.network
+    appends += network.tick().filter(packet => {
+      packet.payload is :raft(_, message) and message.body is :append(_)
+    })
+
+    cluster.tick()
+  }
+
+  before = copy cluster.tally
+  cluster.network.faults = Faults { late: 50, repeat: 50 }
+  for packet in appends { cluster.network.send(packet) }
+  cluster.network.faults = Faults {}
+  cluster.run(ticks.per_minute)
+  expect not appends.is_empty() and cluster.tally.total_woken() == before.total_woken()
+  expect cluster.tally.total_sent() - before.total_sent() == 60 * 4 * 3
 }

@@ -206,3 +206,72 @@ test "a sleeper ignores late answers, and holds a newer term until it's woken" {
   leader.wake(false, edit out)
   expect out.packets.last()?.payload == :raft(0, Message { term: 2, body: :vote(:real) })
 }
+
+type Step = idle | write | wake_leader | restart_follower | new_term
+type Steps = List<Step> where it.size <= 8
+
+// Replica 0 leads afterward, even in a new term.
+fn Trio.take_step(edit self, step: Step) {
+  match step {
+    :idle => @run(until_asleep)
+    :write => {
+      if @replicas[0].mode is :asleep { @wake(0) }
+      write = Write { number: @replicas[0].node.log.size(), event: :position }
+      @act(0, (edit replica, edit out) => {
+        expect replica.submit(write, edit out) is :replicating
+      })
+    }
+    :wake_leader => {
+      @run(until_asleep)
+      @wake(0)
+    }
+    :restart_follower => {
+      @replicas[1].restart()
+      @wake(1)
+    }
+    :new_term => {
+      for edit replica in @replicas { replica.restart() }
+      @wake(0)
+    }
+  }
+
+  @run(2 * ticks.election + ticks.heartbeat)
+}
+
+// Whether each append among those packets would wake the sleeper. None gets an answer as it sleeps.
+fn wakes_for_appends(sleeper: Replica, packets: [Packet]) -> List<Bool> {
+  var answers = List<Bool>()
+  for packet in packets {
+    :raft(_, message) = packet.payload else continue
+    if message.body is not :append(_) { continue }
+    var replica = copy sleeper, out = Outbox.new(sleeper.node.id)
+    wakes = replica.receive(packet.from, message, edit out)
+    expect out.packets.is_empty() and replica.held.is_empty() != wakes
+    answers.push(wakes)
+  }
+
+  answers
+}
+
+// This goes by the order in which the packets were really sent, and not by what they say.
+test "a sleeper wakes for just the appends that were sent after its sleep message" (steps: Steps) {
+  var trio = awake_trio(), snapshots = List<Replica>()
+  for step in steps + [:wake_leader, :idle] {
+    snapshots.push(trio.replicas[1])
+    trio.take_step(step)
+  }
+
+  // The follower, as it was at any time, wakes and gets any of its sleep messages.
+  packets = trio.sent.filter(packet => packet.to == 1)
+  for snapshot in snapshots {
+    for at, packet in packets {
+      :sleep(_, sleep) = packet.payload else continue
+      var follower = copy snapshot, out = Outbox.new(1)
+      follower.wake(false, edit out)
+      follower.receive_sleep(packet.from, sleep)
+      if follower.mode is :awake { continue }
+      expect not wakes_for_appends(follower, packets[..at]).has(true)
+      expect not wakes_for_appends(follower, packets[at..]).has(false)
+    }
+  }
+}
