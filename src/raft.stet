@@ -3,7 +3,7 @@ import random
 import ./log { Log }
 import ./ticks
 import ./wire {
-  Append, Body, Candidacy, Entry, GroupId, Message, Outbox, Round, ServerId, Term, Write,
+  Append, Body, Candidacy, Entry, GroupId, Message, Outbox, Round, ServerId, Term, WakeCount, Write,
 }
 
 pub type Role = follower | candidate(Round) | leader
@@ -28,6 +28,7 @@ pub type Node {
 
   pub readonly role: Role = :follower,
   pub readonly leader: ServerId? = none,
+  pub readonly wakes: WakeCount = 0,
   elapsed: Size = 0,  // Ticks since the last heartbeat, vote or change of role.
   timeout: Size = 0,
   rng: random.Rng,
@@ -68,6 +69,15 @@ pub type Node {
     }
   }
 
+  // Only waking or a restart changes the wake count.
+  claim every method except [resume, restart] { @wakes == old @wakes }
+
+  // It stands for real just once in a term, so a leader that restarts can't lead that term again
+  // with a lower wake count.
+  claim every pub method {
+    if @role is :candidate(:real) and @role != old @role { @term > old @term }
+  }
+
 pub spec fn Node.others(self) -> [ServerId] { @peers.map(peer => peer.server) }
 
 // A member never goes back to an older term, changes its vote within a term, or takes back or
@@ -99,6 +109,7 @@ pub fn Node.new(group: GroupId, id: ServerId, members: [ServerId], take rng: ran
 // Forgets what isn't on disk.
 pub fn Node.restart(edit self) {
   @role = :follower
+  @wakes = 0
   @forget_leader()
 }
 
@@ -113,6 +124,7 @@ pub fn Node.forget_leader(edit self) {
 pub fn Node.resume(edit self, edit out: Outbox) {
   claim before Node.send(_, _, body, _) { body is :append(_) }
 
+  @wakes += 1
   @reset_timer()
   if @role is :leader {
     for edit peer in @peers { peer.matched = 0 }
@@ -268,6 +280,7 @@ spec fn Node.may_say(self, to: ServerId, body: Body) -> Bool {
       and @holds(append)
       and append.entries == @log.entries[append.after..]
       and append.committed == @log.committed
+      and append.wakes == @wakes
     :accepted(size) => size <= @log.entries.size
     :refused(size) => size == @log.committed
     :outdated => true
@@ -386,6 +399,7 @@ fn Node.send_append(self, peer: Peer, edit out: Outbox) {
     after_term: @log.term_before(peer.send_after),
     entries: copy @log.entries[peer.send_after..],
     committed: @log.committed,
+    wakes: @wakes,
   }
 
   @send(peer.server, :append(append), edit out)

@@ -162,7 +162,7 @@ test "late answers don't undo what a follower has acknowledged" {
 test "a follower commits only what the append shows to be the leader's" {
   var node = Node.new(0, 0, [0, 1, 2], random.new(1)), out = Outbox.new(0)
   for _ in 0..2 { node.log.push(Entry { term: 1 }) }
-  append = Append { after: 1, after_term: 1, entries: [], committed: 2 }
+  append = Append { after: 1, after_term: 1, entries: [], committed: 2, wakes: 1 }
   node.receive(1, Message { term: 2, body: :append(append) }, edit out)
   expect node.log.committed == 1
 }

@@ -51,6 +51,9 @@ pub type Replica {
     if @mode is :asleep { old @mode is :asleep }
   }
 
+  // Only waking or a restart changes its wake count.
+  claim every method except [wake, restart] { @node.wakes == old @node.wakes }
+
 pub fn Replica.new(take node: Node, may_sleep: Bool) -> Replica { Replica { node, may_sleep } }
 
 pub fn Replica.sleeps_under(self, leader: ServerId) -> Bool {
@@ -87,6 +90,10 @@ pub fn Replica.wake(edit self, is_leader_lost: Bool, edit out: Outbox) {
   claim out.sleep_packets() == (old out).sleep_packets()
   claim before Node.receive(_, from, message, _) { (old @held).get(from) == message }
 
+  // Nothing that it sends from now on can be taken for an append from before it slept.
+  claim @node.wakes > old @node.wakes
+  claim before Node.send(sender, _, _, _) { sender.wakes > old @node.wakes }
+
   @mode = :awake
   @idle_ticks = 0
   if is_leader_lost { @node.forget_leader() }
@@ -95,14 +102,15 @@ pub fn Replica.wake(edit self, is_leader_lost: Bool, edit out: Outbox) {
   @held.clear()
 }
 
-// Whether this is a sleep message with this leader's group, term and log size, when all of that log
-// is committed, ends in that term, and has been acknowledged by every follower.
+// Whether this is a sleep message with this leader's group, term, wake count and log size, when all
+// of that log is committed, ends in that term, and has been acknowledged by every follower.
 pub spec fn Replica.may_announce(self, payload: Payload) -> Bool {
   log = @node.log
   payload is :sleep(group, sleep)
     and group == @node.group
     and @node.role is :leader
     and sleep.term == @node.term
+    and sleep.wakes == @node.wakes
     and log.entries.last()?.term == sleep.term
     and sleep.log_size == log.entries.size
     and sleep.log_size == log.committed
@@ -133,7 +141,7 @@ pub fn Replica.tick(edit self, edit out: Outbox) {
   // The sleep message takes a heartbeat's place, so that it seldom overtakes the one before.
   if @idle_ticks >= ticks.idle and @node.is_heartbeat_due() {
     @mode = :asleep
-    sleep = Sleep { term: @node.term, log_size: @node.log.size() }
+    sleep = Sleep { term: @node.term, log_size: @node.log.size(), wakes: @node.wakes }
     for peer in @node.peers { out.send_sleep(peer.server, @node.group, sleep) }
   } else {
     @node.tick(edit out)

@@ -172,16 +172,16 @@ test "a trial election that the sleeping leader doesn't hear can't unseat it" {
 
 test "a delayed sleep message doesn't silence a newer term, even under the same leader" {
   var follower = copy awake_trio().replicas[1], out = Outbox.new(1)
-  heartbeat = Append { after: 1, after_term: 1, entries: [], committed: 1 }
+  heartbeat = Append { after: 1, after_term: 1, entries: [], committed: 1, wakes: 1 }
   _ = follower.receive(each(0, 2), Message { term: 2, body: :append(heartbeat) }, edit out)
-  follower.receive_sleep(0, Sleep { term: 1, log_size: 1 })
+  follower.receive_sleep(0, Sleep { term: 1, log_size: 1, wakes: 1 })
   expect follower.mode is :awake and follower.node.term == 2
 }
 
 test "a delayed sleep message doesn't hide a later write in the same term" {
   var trio = awake_trio()
   trio.write(:replicating)
-  trio.replicas[1].receive_sleep(0, Sleep { term: 1, log_size: 1 })
+  trio.replicas[1].receive_sleep(0, Sleep { term: 1, log_size: 1, wakes: 1 })
   expect trio.replicas[1].mode is :awake and not trio.replicas[1].node.log.is_all_committed()
 }
 
@@ -189,9 +189,9 @@ test "a sleep message doesn't commit a log of the right size from the wrong term
   var trio = awake_trio(), out = Outbox.new(1)
   trio.write(:replicating)
   edit follower = trio.replicas[1]
-  heartbeat = Append { after: 1, after_term: 1, entries: [], committed: 1 }
+  heartbeat = Append { after: 1, after_term: 1, entries: [], committed: 1, wakes: 1 }
   _ = follower.receive(2, Message { term: 2, body: :append(heartbeat) }, edit out)
-  follower.receive_sleep(2, Sleep { term: 2, log_size: 2 })
+  follower.receive_sleep(2, Sleep { term: 2, log_size: 2, wakes: 1 })
   expect follower.mode is :awake and follower.node.log.committed == 1
 }
 

@@ -3,7 +3,7 @@ import ./wire { Append, Candidacy, Entry, Message, Payload, Sleep }
 // These tests play servers 1 and 2 to a real server 0. Server 1 leads the even groups of the ten,
 // and server 2 the odd ones.
 const config = Config { servers: 3, groups: 10, wake_limit: 2 }
-const sleep = Sleep { term: 1, log_size: 1 }
+const sleep = Sleep { term: 1, log_size: 1, wakes: 1 }
 
 fn Server.hear(edit self, from: ServerId, take payload: Payload, boot: Size = 0) {
   @receive(Packet { from, to: 0, boot, payload })
@@ -25,7 +25,7 @@ fn Server.run(edit self, tick_count: Int, alive: [ServerId], reason: Reason) -> 
 fn Server.queued(self) -> List<GroupId> { @replicas.keys().filter(group => @queue.has(group)) }
 
 fn first_append() -> Message {
-  append = Append { after: 0, after_term: 0, entries: [Entry { term: 1 }], committed: 0 }
+  append = Append { after: 0, after_term: 0, entries: [Entry { term: 1 }], committed: 0, wakes: 1 }
   Message { term: 1, body: :append(append) }
 }
 
@@ -129,9 +129,16 @@ test "a message that was held for a sleeper doesn't survive a crash" {
 // Group 0 follows server 1 in term 2, with two uncommitted entries, the last from `last_term`.
 fn obeys(from: ServerId, term: Size, log_size: Size, last_term: Size) -> Bool {
   var server = follower(first_asleep: 10)
-  append = Append { after: 1, after_term: 1, entries: [Entry { term: last_term }], committed: 0 }
+  append = Append {
+    after: 1,
+    after_term: 1,
+    entries: [Entry { term: last_term }],
+    committed: 0,
+    wakes: 1,
+  }
+
   server.hear(1, :raft(0, Message { term: 2, body: :append(append) }))
-  server.hear(from, :sleep(0, Sleep { term, log_size }))
+  server.hear(from, :sleep(0, Sleep { term, log_size, wakes: 1 }))
 
   is_asleep = server.replicas[0].mode is :asleep
   expect server.replicas[0].node.log.committed == if is_asleep { 2 } else { 0 }
@@ -199,7 +206,7 @@ test "a write, a message and a restart share one queue, which notes when each jo
 
 test "a delayed sleep message doesn't silence a newer term that arrived during the sleep" {
   var server = follower()
-  heartbeat = Append { after: 1, after_term: 1, entries: [], committed: 1 }
+  heartbeat = Append { after: 1, after_term: 1, entries: [], committed: 1, wakes: 1 }
   server.hear(1, :raft(0, Message { term: 3, body: :append(heartbeat) }))
 
   // Two packets that server 1 sent earlier arrive late, one before the group wakes and one after.

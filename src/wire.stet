@@ -17,8 +17,18 @@ pub type Round = trial | real
 
 pub data Candidacy { round: Round, log_size: Size, last_term: Term }
 
+// How many times a replica has woken since its server booted. A leader puts this on its appends and
+// sleep messages, so within a term, an append was sent after a sleep just if its count is higher.
+pub type WakeCount = Size
+
 // The leader's entries that follow its first `after`, the last of which is from `after_term`.
-pub data Append { after: Size, after_term: Term, entries: List<Entry>, committed: Size }
+pub data Append {
+  after: Size,
+  after_term: Term,
+  entries: List<Entry>,
+  committed: Size,
+  wakes: WakeCount,
+}
 
 pub type Body =
   | ask_vote(Candidacy)
@@ -40,7 +50,7 @@ pub fn Body.is_request(self) -> Bool {
 pub data Message { term: Term, body: Body }
 
 // From the leader of `term`: every member has all of its log, and all of that is committed.
-pub data Sleep { term: Term, log_size: Size }
+pub data Sleep { term: Term, log_size: Size, wakes: WakeCount }
 
 pub type Payload =
   | alive  // The liveness signal, which all the groups on a pair of servers share.
