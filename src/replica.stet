@@ -4,7 +4,7 @@
 // alone. It never wakes itself. It says when it needs to, and its server chooses the tick.
 import ./raft { Node }
 import ./ticks
-import ./wire { Message, Outbox, Payload, ServerId, Sleep, Write }
+import ./wire { Message, Outbox, Payload, ServerId, Sleep, WakeCount, Write }
 
 pub type Mode =
   | awake
@@ -19,6 +19,7 @@ pub type Replica {
   pub readonly mode: Mode = :unstarted,
   may_sleep: Bool,  // This is only false in the run that measures what sleep saves.
   idle_ticks: Size = 0,
+  leader_wakes: WakeCount = 0,  // As of the sleep message that it last obeyed.
 
   // For each peer, the latest message of its newest term that's waiting for this replica to wake.
   // Dropping the others is no worse than the network losing them.
@@ -51,13 +52,29 @@ pub type Replica {
     if @mode is :asleep { old @mode is :asleep }
   }
 
-  // Only waking or a restart changes its wake count.
+  // Only waking or a restart changes its wake count, and only a sleep message its leader's.
   claim every method except [wake, restart] { @node.wakes == old @node.wakes }
+  claim every method except [receive_sleep] { @leader_wakes == old @leader_wakes }
 
 pub fn Replica.new(take node: Node, may_sleep: Bool) -> Replica { Replica { node, may_sleep } }
 
 pub fn Replica.sleeps_under(self, leader: ServerId) -> Bool {
   @mode is :asleep and @node.role is not :leader and @node.leader == leader
+}
+
+// Whether this is a sleeping follower, and the message is an append from before the sleep message
+// that it obeyed, in that term or an older one.
+pub spec fn Replica.slept_after(self, from: ServerId, message: Message) -> Bool {
+  @sleeps_under(from)
+    and message.body is :append(append)
+    and (message.term, append.wakes) <= (@node.term, @leader_wakes)
+}
+
+// The same, for an append that its leader sent after waking again, or in a newer term.
+pub spec fn Replica.slept_before(self, from: ServerId, message: Message) -> Bool {
+  @sleeps_under(from)
+    and message.body is :append(append)
+    and (message.term, append.wakes) > (@node.term, @leader_wakes)
 }
 
 pub spec fn Replica.needs_waking(self) -> Bool { @mode is :unstarted or not @held.is_empty() }
@@ -166,6 +183,10 @@ pub fn Replica.receive(edit self, from: ServerId, message: Message, edit out: Ou
     result and @held.get(from) is some(kept) and (kept == message or kept.term > message.term)
   }
 
+  // A follower sleeps through its leader's appends from before the sleep message, and no others.
+  claim if (old self).slept_after(from, message) { not result and identical(self, old self) }
+  claim if (old self).slept_before(from, message) { result and @needs_waking() }
+
   if @mode is :awake {
     @node.receive(from, message, edit out)
     return false
@@ -211,7 +232,7 @@ pub fn Replica.receive_sleep(edit self, from: ServerId, sleep: Sleep) {
 
   // It's obeyed if it describes this replica, and only then.
   claim if (old self).is_described_by(from, sleep) {
-    @mode is :asleep
+    @mode is :asleep and @leader_wakes == sleep.wakes
   } else {
     identical(self, old self)
   }

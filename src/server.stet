@@ -195,6 +195,11 @@ pub fn Server.receive(edit self, packet: Packet) {
     from == packet.from and packet.payload == :raft(replica.node.group, message)
   }
 
+  // So does a sleep message.
+  claim before Replica.receive_sleep(replica, from, sleep) {
+    from == packet.from and packet.payload == :sleep(replica.node.group, sleep)
+  }
+
   // A delayed sleep message can't silence a newer term, even one that's only been heard of.
   claim if packet.payload is :sleep(_, sleep) {
     every group, was in old @replicas {
@@ -240,6 +245,21 @@ pub fn Server.receive(edit self, packet: Packet) {
     if is_current and replica.mode is not :awake and message.term > replica.node.term {
       @queue.has(group)
     }
+  }
+
+  // An append from before a follower's sleep is neither held nor answered. Nor does it queue
+  // anything, unless it's also news of a restart.
+  claim if packet.payload is :raft(group, message) and (old @replicas).get(group) is some(was) {
+    if was.slept_after(packet.from, message) {
+      identical(@replicas[group], was)
+        and @out == old @out
+        and (packet.boot > old @liveness.contacts[packet.from].boot or @queue == old @queue)
+    }
+  }
+
+  // A follower never sleeps through an append from a leader that has woken since.
+  claim if packet.payload is :raft(group, message) and (old @replicas).get(group) is some(was) {
+    if is_current and was.slept_before(packet.from, message) { @queue.has(group) }
   }
 
   claim before WakeQueue.add(_, wake_up) { (old self).has_cause(wake_up, packet) }
