@@ -1,10 +1,7 @@
 # Notes
 
 ## Open questions about the spec
-- **May a late heartbeat wake a group?** It does, though the spec only lists writes, restarts and
-  suspected failures, since a sleeping follower can't tell it from a leader that has woken. That's
-  safe, but the default day has 10,590 wake-ups, and 9,124 with `--late 0`. The alternative is for a
-  leader to number its sleeps, and put that number on its heartbeats.
+None.
 
 ## Rules that must always hold
 1. A group never sleeps with an uncommitted entry, and its leader only puts it to sleep once every
@@ -19,6 +16,12 @@
    the liveness signals.
 7. Liveness signals are only charged to the run with sleep, which sends them between every pair of
    servers. The always-awake run sends none.
+8. No heartbeat or log entries sent before a sleep message wake a follower that's asleep by that
+   message, however late or often they arrive. It isn't queued and sends no answer, but the packet
+   is still a sign of life from its server.
+9. A follower never sleeps through a leader that has really woken, or through a newer term. A
+   heartbeat or log entries sent after the sleep message wake it, even if the term and the log are
+   unchanged, and even if the sleep message itself came late.
 
 The owner doesn't require proofs of agreement between servers, or of recovery.
 
@@ -35,8 +38,8 @@ The owner doesn't require proofs of agreement between servers, or of recovery.
 - A write waits its turn in the same queue as everything else, so a low limit slows writes after a
   restart.
 - A follower that's awake under a sleeping leader calls an election, which wakes the leader. That's
-  counted as "a call for an election", even if the follower had only restarted, missed the sleep
-  message or been woken by a late heartbeat.
+  counted as "a call for an election", even if the follower had only restarted or missed the sleep
+  message.
 - A sleeper that's told its term is over, in answer to an old request, is counted as "news of a
   newer term".
 - "Groups awake" is counted at the end of each minute and of the run. A group is awake unless all

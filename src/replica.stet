@@ -192,14 +192,17 @@ pub fn Replica.receive(edit self, from: ServerId, message: Message, edit out: Ou
     return false
   }
 
-  if not @is_worth_waking_for(message) { return false }
+  if not @is_worth_waking_for(from, message) { return false }
   is_superseded = @held.get(from) is some(waiting) and waiting.term > message.term
   if not is_superseded { @held[from] = message }
   true
 }
 
-fn Replica.is_worth_waking_for(self, message: Message) -> Bool {
+fn Replica.is_worth_waking_for(self, from: ServerId, message: Message) -> Bool {
   if message.term != @node.term { return message.term > @node.term }
+
+  // Unless the leader has woken since its sleep message, its append is only late or repeated.
+  if message.body is :append(append) and @sleeps_under(from) { return append.wakes > @leader_wakes }
 
   // The liveness signal vouches for a sleeping follower's leader, so it would refuse a trial. If it
   // woke and the leader didn't, it would soon miss the heartbeats, and unseat a healthy leader.
@@ -245,6 +248,7 @@ pub fn Replica.receive_sleep(edit self, from: ServerId, sleep: Sleep) {
   has_same_log = @node.log.size() == sleep.log_size and @node.log.last_term() == sleep.term
   if @mode is :awake and is_from_leader and has_same_log {
     @node.commit_all()
+    @leader_wakes = sleep.wakes
     @mode = :asleep
   }
 }

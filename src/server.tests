@@ -29,6 +29,11 @@ fn first_append() -> Message {
   Message { term: 1, body: :append(append) }
 }
 
+fn heartbeat(wakes: Size, term: Size = 1) -> Message {
+  append = Append { after: 1, after_term: 1, entries: [], committed: 1, wakes }
+  Message { term, body: :append(append) }
+}
+
 // Every group follows its leader, and those from `first_asleep` on are asleep.
 fn follower(first_asleep: GroupId = 0) -> Server {
   var rng = random.new(1)
@@ -195,7 +200,7 @@ test "a write, a message and a restart share one queue, which notes when each jo
 
   now = server.uptime
   expect server.submit(0, Write { number: 1, event: :unlock }) == :needs_waking
-  server.hear(1, :raft(2, first_append()))
+  server.hear(1, :raft(2, heartbeat(wakes: 2)))
   server.hear(2, :alive, boot: 1)
   expect server.queue.waiting.first_items(3) == [
     WakeUp { group: 0, reason: :write, queued_at: now },
@@ -206,11 +211,10 @@ test "a write, a message and a restart share one queue, which notes when each jo
 
 test "a delayed sleep message doesn't silence a newer term that arrived during the sleep" {
   var server = follower()
-  heartbeat = Append { after: 1, after_term: 1, entries: [], committed: 1, wakes: 1 }
-  server.hear(1, :raft(0, Message { term: 3, body: :append(heartbeat) }))
+  server.hear(1, :raft(0, heartbeat(wakes: 2, term: 3)))
 
   // Two packets that server 1 sent earlier arrive late, one before the group wakes and one after.
-  server.hear(1, :raft(0, Message { term: each(1, 2), body: :append(heartbeat) }))
+  server.hear(1, :raft(0, heartbeat(wakes: each(1, 2), term: each(1, 2))))
   expect server.run(1, [1, 2], :leader_message) == [[0]]
   server.hear(1, :sleep(0, sleep))
   expect server.replicas[0].mode is :awake
@@ -224,4 +228,50 @@ test "a sleeper that's told its term is over wakes for that reason, and enters t
   server.hear(2, :raft(0, Message { term: 2, body: :outdated }))
   expect server.run(1, [1, 2], :newer_term) == [[0]]
   expect server.replicas[0].node.term == 2
+}
+
+test "an append from before the sleep wakes nothing and gets no answer, but is a sign of life" {
+  var server = follower()
+  late = each(first_append(), heartbeat(wakes: 1))
+  for _ in 0..3 {
+    server.hear(1, :raft(0, late))
+    expect server.run(ticks.suspect - 1, [2], :leader_message).is_empty()
+  }
+
+  expect server.take_packets().all(packet => packet.payload is :alive)
+  expect server.run(1, [2], :leader_suspected) == [[0, 2]]
+}
+
+// Group 0 gets these from its leader, and so falls asleep, before one last heartbeat.
+fn wakes_for(earlier: [Payload], last: Message) -> Bool {
+  var server = follower(first_asleep: 1)
+  for payload in earlier { server.hear(1, payload) }
+  expect server.replicas[0].mode is :asleep and not server.queue.has(0)
+  server.hear(1, :raft(0, last))
+  server.queue.has(0)
+}
+
+fn slept(wakes: Size) -> Payload { :sleep(0, Sleep { ..sleep, wakes }) }
+
+test wakes_for {
+  [slept(2)], heartbeat(2)                         => false
+  [slept(2)], heartbeat(1)                         => false  // From before an earlier sleep.
+  [slept(2)], heartbeat(3)                         => true
+  [slept(2)], heartbeat(1, term: 2)                => true
+  [slept(2), slept(3)], heartbeat(3)               => true  // It only obeyed the first.
+  [:raft(0, heartbeat(3)), slept(2)], heartbeat(3) => true  // The sleep message came late.
+}
+
+test "a follower that has woken or restarted answers a heartbeat from before its sleep" {
+  var server = follower()
+  if each(true, false) {
+    server.restart()
+  } else {
+    _ = server.run(ticks.suspect, [2], :leader_suspected)
+  }
+
+  server.hear(1, :raft(0, heartbeat(wakes: 1)))
+  _ = server.tick()
+  answer: Payload = :raft(0, Message { term: 1, body: :accepted(1) })
+  expect server.take_packets().any(packet => packet.payload == answer)
 }
