@@ -22,6 +22,8 @@ pub type Cluster {
   claim every server in @servers { server.config == @config }
 
 pub fn Cluster.new(config: Config, faults: Faults, take rng: random.Rng) -> Cluster {
+  claim result.config == config
+
   var servers = List<Server>()
   for id in 0..config.servers { servers.push(Server.new(id, config, edit rng)) }
   Cluster {

@@ -17,6 +17,11 @@ expect_line day '^Sleep saved .* \(9[0-9]\.[0-9]%\)'
 expect_line day '^waiting at the end +0 +0$'
 expect_line day '^audit of the logs +passed +passed$'
 
+# With few scooters on many servers, the signals make sleep send nearly ten times the messages.
+"$PROGRAM" --length 1h --scooters 10 --servers 20 --rides 5 > sparse
+expect_line sparse '^liveness signals +1,342,426 +0$'
+expect_line sparse '^Sleep added .* \(8[0-9][0-9]\.[0-9]%\)'
+
 # A terrible day, with the slowest pace, damages no log, and comes out the same each time.
 terrible='--no-baseline --length 6h --wake-limit 1 --crashes 100 --partitions 50 --loss 20 --late 20'
 "$PROGRAM" $terrible > first
