@@ -30,7 +30,9 @@ pub type Node {
   pub readonly leader: ServerId? = none,
   pub readonly wakes: WakeCount = 0,
   elapsed: Size = 0,  // Ticks since the last heartbeat, vote or change of role.
-  timeout: Size = 0,
+
+  // With a Size here, a server's replicas are exactly 256 bytes apart, which slows each tick.
+  timeout: u16 = 0,
   rng: random.Rng,
 }
   claim every method { @keeps_promises_of(old self) }
@@ -306,7 +308,7 @@ fn Node.is_majority_with(self, others: Int) -> Bool { 2 * (others + 1) > @peers.
 
 fn Node.reset_timer(edit self) {
   @elapsed = 0
-  @timeout = ticks.election + @rng.below(ticks.election)
+  @timeout = u16(ticks.election + @rng.below(ticks.election))
 }
 
 // Elections
