@@ -22,6 +22,11 @@ None.
 9. A follower never sleeps through a leader that has really woken, or through a newer term. A
    heartbeat or log entries sent after the sleep message wake it, even if the term and the log are
    unchanged, and even if the sleep message itself came late.
+10. A printed day, replayed with the same seed and remaining options, gives exactly the same report,
+    however its lines are reordered. So chance in the servers and the network starts from the seed
+    alone, whether the day was drawn or read.
+11. A day's file is played as written, in both runs, or refused whole.
+12. Every rule on sleeping, waking and confirmed writes holds for any accepted file.
 
 The owner doesn't require proofs of agreement between servers, or of recovery.
 
@@ -44,12 +49,17 @@ The owner doesn't require proofs of agreement between servers, or of recovery.
   newer term".
 - "Groups awake" is counted at the end of each minute and of the run. A group is awake unless all
   its replicas on running servers are asleep, and there's at least one.
-- A ride lasts 3 to 25 minutes, and writes an unlock, a position every 15 seconds and a lock. Rides
-  peak at 08:00 and 17:00.
-- An outage lasts from 1 second to 10 minutes. Those of different servers may overlap, and a write
-  with no majority waits.
-- A ride is left out if every scooter is taken, and an outage if every server already has one. The
-  report shows those that began, and an outage's whole length even if the run ends first.
+- A ride writes an unlock, a position every 15 seconds and a lock. Drawn rides last 3 to 25 minutes,
+  and peak at 08:00 and 17:00.
+- A drawn outage lasts from 1 second to 10 minutes. Those of different servers may overlap, and a
+  write with no majority waits.
+- A drawn ride is left out if every scooter is taken, and a drawn outage if every server already has
+  one. The report shows those that began, and an outage's whole length even if the run ends first.
+- A server whose crash starts just as another ends restarts in between, but sends nothing.
+- A line of a day's file that starts at or after `--length` can still overlap another, which refuses
+  the file.
+- A comment may hold any bytes. Elsewhere, a byte order mark or a CR with no LF after it makes its
+  line bad. A scooter's or server's number may have leading zeros.
 - A partition loses the packets that are due during it. One that's sent during it may arrive later.
 - Scooters reach any running server directly, even one that's cut off. Their requests aren't counted
   as messages. Packets between servers are counted when sent, even if they're lost.
