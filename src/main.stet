@@ -117,8 +117,11 @@ fn main() -> u8 {
 
   faults = Faults { loss: options.loss, late: options.late, repeat: options.repeat }
 
-  var rng = random.new(options.seed)
-  today = Plan.draw(demand, edit rng)
+  var plan_rng = random.new(options.seed)
+  today = Plan.draw(demand, edit plan_rng)
+
+  // This starts afresh, so that the report depends on the day, and not on what it took to draw it.
+  rng = random.new(options.seed)
   outcome = day.play(today, config, faults, rng)
   baseline: day.Outcome? = if options.no_baseline {
     none

@@ -87,7 +87,8 @@ test "the report is of the day that the options describe" with scenarios {
   demand = Demand { length: 600, scooters: 6, servers: 5, rides: 3, crashes: 1, partitions: 0 }
   var rng = random.new(7)
   today = Plan.draw(demand, edit rng)
-  expected = report.render(today, config, day.play(today, config, fault.faults, rng), none)
+  outcome = day.play(today, config, fault.faults, random.new(7))
+  expected = report.render(today, config, outcome, none)
 
   cluster_options = "--servers 5 --scooters 6 --replicas 4 --wake-limit 2"
   day_options = "--length 2m --rides 3 --crashes 1 --partitions 0 --seed 7 --no-baseline"

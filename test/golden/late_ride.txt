@@ -1,7 +1,7 @@
 Simulated 01:00:00 with 1 scooter and 1 ride, on 3 servers with 3 replicas of each log.
 
 Hour   Groups awake                      Wake-ups  Messages
-00:00  #########................  33.3%         6    26,821
+00:00  #########................  33.3%         6    26,819
 
 Wake-up reason             Replicas woken
 a scooter's write                       1
@@ -16,17 +16,17 @@ total                                   6
 Most by one server in one tick: 1 (the limit is 8). Longest wait in a queue: 0.0 s.
 
 Messages          With sleep
-heartbeats             2,441
-log entries              165
-acknowledgments        2,604
-elections                  7
+heartbeats             2,437
+log entries              167
+acknowledgments        2,603
+elections                  8
 sleep messages             4
 liveness signals      21,600
-total                 26,821
+total                 26,819
 
 Writes              With sleep
 committed                   79
 waiting at the end           0
-median time              0.6 s
-slowest time             1.0 s
+median time              0.8 s
+slowest time             1.2 s
 audit of the logs       passed

@@ -1,8 +1,8 @@
 Simulated 02:00:00 with 20 scooters and 30 rides, on 5 servers with 3 replicas of each log.
 
 Hour   Groups awake                      Wake-ups  Messages
-00:00  ######...................  22.8%       225   139,985
-01:00  ####.....................  14.4%       215   116,990
+00:00  ######...................  22.2%       246   139,204
+01:00  ####.....................  14.4%       239   117,919
 
 Outage     Server        At      For
 crash           0  00:33:12    2.0 s
@@ -15,29 +15,29 @@ partition       0  01:36:16    3.0 s
 partition       3  01:51:13    2.6 s
 
 Wake-up reason             Replicas woken
-a scooter's write                      27
-a message from the leader             132
-a call for an election                 81
+a scooter's write                      28
+a message from the leader             155
+a call for an election                103
 news of a newer term                    0
-leader's server suspected              44
-leader's server restarted              24
+leader's server suspected              49
+leader's server restarted              18
 own server restarted                   72
 first start                            60
-total                                 440
+total                                 485
 Most by one server in one tick: 8 (the limit is 8). Longest wait in a queue: 0.2 s.
 
 Messages          With sleep
-heartbeats            53,445
-log entries            6,215
-acknowledgments       54,535
-elections                568
-sleep messages           296
+heartbeats            53,842
+log entries            5,540
+acknowledgments       54,936
+elections                559
+sleep messages           330
 liveness signals     141,916
-total                256,975
+total                257,123
 
 Writes              With sleep
 committed                1,502
 waiting at the end           0
 median time              0.8 s
-slowest time             3.6 s
+slowest time             2.6 s
 audit of the logs       passed
