@@ -1,7 +1,7 @@
 // Plays a plan on a cluster, and keeps what the report needs.
 import random
 import ./cluster { Cluster }
-import ./fleet { Fleet }
+import ./fleet { Fleet, Unlock }
 import ./network { Faults }
 import ./plan { Plan }
 import ./server { Config }
@@ -17,6 +17,7 @@ pub data Outcome {
   hours: List<Hour>,
   latencies: List<Int>,  // In order, quickest first.
   unconfirmed: Int,
+  unlocks: List<Unlock> = [],
   damaged_log: GroupId?,
 }
 
@@ -65,6 +66,7 @@ pub fn play(plan: Plan, config: Config, faults: Faults, take rng: random.Rng) ->
     hours,
     latencies: fleet.latencies.sorted(),
     unconfirmed: fleet.unconfirmed(),
+    unlocks: fleet.unlocks(cluster.now),
     damaged_log: fleet.find_damaged_log(cluster),
   }
 }

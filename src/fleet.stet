@@ -7,6 +7,9 @@ import ./wire { Entry, Event, GroupId, ServerId, Write }
 
 data Made { write: Write, at: Size }
 
+// How long a rider waited for an unlock, or has waited so far if it isn't committed.
+pub data Unlock { scooter: GroupId, start: Size, wait: Int, is_committed: Bool }
+
 type Scooter {
   members: List<ServerId>,
   target: Size = 0,  // The position in `members` of the server to try next.
@@ -19,6 +22,7 @@ type Scooter {
 pub type Fleet {
   scooters: List<Scooter>,
   pub readonly latencies: List<Int> = [],  // For each confirmed write, the ticks that it took.
+  confirmed_unlocks: List<Unlock> = [],
 }
 
 pub fn Fleet.new(config: Config) -> Fleet {
@@ -35,6 +39,22 @@ pub fn Fleet.unconfirmed(self) -> Int {
   @scooters.sum(scooter => scooter.made.size - scooter.confirmed)
 }
 
+// One for each ride that has started.
+pub fn Fleet.unlocks(self, now: Size) -> List<Unlock> {
+  var unlocks = @confirmed_unlocks
+  for id, scooter in @scooters {
+    for made in scooter.made[scooter.confirmed..] {
+      if made.write.event is :unlock { unlocks.push(made.as_unlock(id, now, is_committed: false)) }
+    }
+  }
+
+  unlocks
+}
+
+fn Made.as_unlock(self, scooter: GroupId, now: Size, is_committed: Bool) -> Unlock {
+  Unlock { scooter, start: @at, wait: now - @at, is_committed }
+}
+
 pub fn Fleet.tick(edit self, edit cluster: Cluster) {
   for id, edit scooter in @scooters {
     made = scooter.made.get(scooter.confirmed) else continue
@@ -42,6 +62,10 @@ pub fn Fleet.tick(edit self, edit cluster: Cluster) {
     match answer else :not_leader(none) {
       :committed => {
         @latencies.push(cluster.now - made.at)
+        if made.write.event is :unlock {
+          @confirmed_unlocks.push(made.as_unlock(id, cluster.now, is_committed: true))
+        }
+
         scooter.confirmed += 1
         scooter.waited = 0
       }

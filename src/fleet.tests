@@ -50,6 +50,22 @@ test "without a majority, a write waits" {
   expect fleet.unconfirmed() == 0
 }
 
+test "an unlock's wait runs until it's confirmed, and includes the time behind earlier writes" {
+  var (fleet, cluster) = parked(1)
+  start = cluster.now
+  for event in [Event.position, :lock, :unlock, :position] { fleet.record(3, event, start) }
+  var wait = 0
+  while fleet.unconfirmed() > 1 {
+    wait = cluster.now - start
+    expect fleet.unlocks(cluster.now) == [Unlock { scooter: 3, start, wait, is_committed: false }]
+    run(edit fleet, edit cluster, 1)
+  }
+
+  run(edit fleet, edit cluster, ticks.per_minute)
+  expect fleet.unlocks(cluster.now) == [Unlock { scooter: 3, start, wait, is_committed: true }]
+  expect wait > fleet.latencies[1]
+}
+
 test "the audit notices a write that's lost, and one that the scooter never made" {
   var (fleet, cluster) = parked(1)
   before_the_write = copy cluster

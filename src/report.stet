@@ -1,13 +1,16 @@
 // Turns the outcome of a day into text.
 import unicode
 import ./day { Hour, Outcome }
+import ./fleet { Unlock }
 import ./plan { Outage, Plan }
 import ./server { Config }
 import ./tally { Tally, Traffic }
 import ./ticks
+import ./times
 import ./wake_queue { Reason }
 
 const bar_width = 25
+const listed_unlocks = 5
 
 // `baseline` is the same day with no sleep, if that was run.
 pub fn render(plan: Plan, config: Config, outcome: Outcome, baseline: Outcome?) -> Text {
@@ -16,13 +19,14 @@ pub fn render(plan: Plan, config: Config, outcome: Outcome, baseline: Outcome?) 
   sections.push(wake_ups(outcome.tally, config))
   sections.push(messages(outcome.tally, baseline?.tally))
   sections.push(writes(outcome, baseline))
+  if not plan.rides.is_empty() { sections.push(unlocks(outcome.unlocks, baseline?.unlocks)) }
   sections.join("\n")
 }
 
 fn heading(plan: Plan, config: Config) -> Text {
   scooters = config.groups.with_noun("scooter", "scooters")
   rides = plan.rides.size.with_noun("ride", "rides")
-  "Simulated {clock(plan.length)} with {scooters} and {rides}, "
+  "Simulated {times.clock(plan.length)} with {scooters} and {rides}, "
     + "on {config.servers} servers with {config.replicas} replicas of each log.\n"
 }
 
@@ -46,7 +50,7 @@ fn outages(all: [Outage]) -> Text {
     rows.push([
       outage.failure.name,
       "{span.who}",
-      clock(span.start),
+      times.clock(span.start),
       seconds(span.end - span.start),
     ])
   }
@@ -101,10 +105,46 @@ fn write_figures(outcome: Outcome) -> List<Text> {
   [
     latencies.size.with_commas(),
     outcome.unconfirmed.with_commas(),
-    latencies.get(latencies.size / 2).map(median => seconds(median)) else "-",
+    median(latencies),
     latencies.last().map(slowest => seconds(slowest)) else "-",
     outcome.damaged_log.map(scooter => "FAILED for scooter {scooter}") else "passed",
   ]
+}
+
+fn unlocks(with_sleep: [Unlock], baseline: List<Unlock>?) -> Text {
+  listed = slowest_unlocks(with_sleep)
+  var rows: List<List<Text>> = [["Slowest unlocks", "Scooter"]]
+  for unlock in listed { rows.push([times.exact(unlock.start), "{unlock.scooter}"]) }
+  rows.push(["median unlock", ""])
+  add_column(edit rows, "With sleep", unlock_figures(with_sleep, listed))
+  if baseline is some(awake) {
+    add_column(edit rows, "Always awake", unlock_figures(awake, listed))
+  }
+
+  unicode.format_table(rows, [:left, :right, :right, :right])
+}
+
+fn slowest_unlocks(all: [Unlock]) -> List<Unlock> {
+  var ranked = all.sorted_by(unlock => (-unlock.wait, unlock.start, unlock.scooter))
+  ranked.truncate(listed_unlocks)
+  ranked
+}
+
+// What each listed ride waited in one run, and then that run's median.
+fn unlock_figures(run: [Unlock], listed: [Unlock]) -> List<Text> {
+  waits = listed.map(ride => {
+    same = run.first_where(unlock => unlock.scooter == ride.scooter and unlock.start == ride.start)
+      else panic("both runs play the same rides")
+    if same.is_committed { seconds(same.wait) } else { "over {seconds(same.wait)}" }
+  })
+
+  committed = run.filter(unlock => unlock.is_committed).map(unlock => unlock.wait)
+  waits + [median(committed.sorted())]
+}
+
+// If two are in the middle, this is the longer.
+fn median(sorted_waits: [Int]) -> Text {
+  sorted_waits.get(sorted_waits.size / 2).map(wait => seconds(wait)) else "-"
 }
 
 fn add_column(edit rows: List<List<Text>>, title: Str, cells: [Text]) {
@@ -121,9 +161,3 @@ fn percent(part: Int, whole: Int) -> Text {
 }
 
 fn seconds(tick_count: Int) -> Text { "{(F64(tick_count) / F64(ticks.per_second)).to_fixed(1)} s" }
-
-fn clock(tick_count: Int) -> Text {
-  hours = tick_count / ticks.per_hour
-  minutes = tick_count / ticks.per_minute % 60
-  "{hours.zero_pad(2)}:{minutes.zero_pad(2)}:{(tick_count / ticks.per_second % 60).zero_pad(2)}"
-}

@@ -30,3 +30,7 @@ waiting at the end           0
 median time              0.8 s
 slowest time             1.2 s
 audit of the logs       passed
+
+Slowest unlocks  Scooter  With sleep
+00:39:55.8             0       1.2 s
+median unlock                  1.2 s

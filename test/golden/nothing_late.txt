@@ -41,3 +41,11 @@ waiting at the end           0
 median time              0.8 s
 slowest time             2.6 s
 audit of the logs       passed
+
+Slowest unlocks  Scooter  With sleep
+01:06:26.8             1       1.8 s
+00:10:03.0            15       1.4 s
+00:01:24.6            14       1.2 s
+00:05:56.0             1       1.2 s
+00:15:19.2            17       1.2 s
+median unlock                  1.0 s

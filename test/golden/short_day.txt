@@ -36,3 +36,8 @@ waiting at the end           0             0
 median time              0.8 s         0.8 s
 slowest time           117.0 s       117.0 s
 audit of the logs       passed        passed
+
+Slowest unlocks  Scooter  With sleep  Always awake
+00:01:40.4             2       1.0 s         0.8 s
+00:00:54.8             3       0.8 s         0.8 s
+median unlock                  1.0 s         0.8 s
