@@ -4,6 +4,7 @@ import io
 import random
 import ./cluster { Cluster }
 import ./day
+import ./day_file
 import ./log { Log }
 import ./network { Faults, Percent }
 import ./plan { Demand, Plan }
@@ -53,6 +54,7 @@ data Options {
   repeat: Percent = 1,    // percent of packets that arrive twice
   seed: u64 = 1,          // the same seed and options give the same report
   no_baseline: Bool,      // skip the slow second run, which measures the savings
+  print_day: Bool,        // print the day's rides and outages, and simulate nothing
 } where 2 <= replicas <= servers, "--replicas must be at least 2, and at most --servers"
 
 Options is cli.Cli
@@ -73,10 +75,17 @@ spec fn has_failed_an_audit() -> Bool {
   any day.play(_, _, _, _) returned outcome { outcome.damaged_log is not none }
 }
 
+spec fn only_prints_the_day() -> Bool { last cli.read<Options> returned given and given.print_day }
+
 fn main() -> u8 {
   // It only exits with 0 if every run passed its audit. Otherwise a whole report is followed by 1.
-  claim if result == 0 { day.play called and not has_failed_an_audit() }
+  claim if result == 0 {
+    (day.play called or only_prints_the_day()) and not has_failed_an_audit()
+  }
+
   claim io.with_stdout never returned _ or result == if has_failed_an_audit() { 1 } else { 0 }
+
+  claim if only_prints_the_day() { day.play never called }
 
   // Each option reaches the setting that it names.
   claim before Plan.draw(asked, _) {
@@ -119,6 +128,13 @@ fn main() -> u8 {
 
   var plan_rng = random.new(options.seed)
   today = Plan.draw(demand, edit plan_rng)
+  if options.print_day {
+    io.with_stdout(add => add(day_file.print(today))) catch e {
+      return io.report(3, "idle-groups: the printed day is incomplete: {e}")
+    }
+
+    return 0
+  }
 
   // This starts afresh, so that the report depends on the day, and not on what it took to draw it.
   rng = random.new(options.seed)

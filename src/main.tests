@@ -48,6 +48,11 @@ test "the report of a day with outages, and no late packets" with scenarios {
   expect_report("nothing_late.txt", arguments)
 }
 
+test "a seed's day can be printed" with scenarios {
+  arguments = "--length 2h --scooters 20 --rides 4 --crashes 2 --partitions 1 --print-day"
+  expect_report("drawn_day.txt", arguments)
+}
+
 test "without the baseline, no savings are claimed" with scenarios {
   with_tool(() => {
     result = run_command("{small} --length 2m --no-baseline")

@@ -37,6 +37,16 @@ const between_positions = 15 * ticks.per_second
 const longest_blip = 3 * ticks.per_second
 const longest_outage = 10 * ticks.per_minute
 
+// Leaves out what starts too late, and puts the rest in an order that doesn't depend on the one
+// that it came in.
+pub fn Plan.new(length: Size, rides: [Span], outages: [Outage]) -> Plan {
+  var kept_rides = rides.filter(ride => ride.start < length)
+  kept_rides.sort_by(ride => (ride.start, ride.who))
+  var kept_outages = outages.filter(outage => outage.span.start < length)
+  kept_outages.sort_by(outage => (outage.span.start, outage.failure.name, outage.span.who))
+  Plan { length, rides: kept_rides, outages: kept_outages }
+}
+
 // A ride is left out if every scooter is taken, and an outage if every server already has one.
 pub fn Plan.draw(demand: Demand, edit rng: random.Rng) -> Plan {
   var ride_starts = List<Size>()
@@ -59,7 +69,7 @@ pub fn Plan.draw(demand: Demand, edit rng: random.Rng) -> Plan {
     outages.push(Outage { failure, span })
   }
 
-  Plan { length: demand.length, rides, outages }
+  Plan.new(demand.length, rides, outages)
 }
 
 // Everything that happens before the run ends, in order.

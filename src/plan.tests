@@ -57,3 +57,15 @@ test "a ride reports its position every 15 seconds, and steps after the end are 
     Step { at: 160, action: :write(7, :lock) },
   ]
 }
+
+test "outages that start together go by kind and then server, and late ones are left out" {
+  in_order = [
+    Outage { failure: :partition, span: Span { who: 4, start: 8, end: 99 } },
+    Outage { failure: :crash, span: Span { who: 1, start: 9, end: 30 } },
+    Outage { failure: :crash, span: Span { who: 2, start: 9, end: 20 } },
+    Outage { failure: :partition, span: Span { who: 0, start: 9, end: 10 } },
+    Outage { failure: :crash, span: Span { who: 0, start: 10, end: 11 } },
+  ]
+
+  expect Plan.new(10, [], in_order.reversed()).outages == in_order[..4]
+}
