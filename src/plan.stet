@@ -77,7 +77,7 @@ pub fn Plan.steps(self) -> List<Step> {
   var steps = List<Step>()
   for ride in @rides {
     steps.push(Step { at: ride.start, action: :write(ride.who, :unlock) })
-    for at in ride.start + between_positions..ride.end by between_positions {
+    for at in ride.start + between_positions..min(ride.end, @length) by between_positions {
       steps.push(Step { at, action: :write(ride.who, :position) })
     }
 
@@ -90,6 +90,8 @@ pub fn Plan.steps(self) -> List<Step> {
   }
 
   steps.retain(step => step.at < @length)
+
+  // The sort is stable, so a span's end stays ahead of the start of one that follows it at once.
   steps.sort_by_int(step => step.at)
   steps
 }

@@ -69,3 +69,16 @@ test "outages that start together go by kind and then server, and late ones are 
 
   expect Plan.new(10, [], in_order.reversed()).outages == in_order[..4]
 }
+
+test "a ride that outlasts the run only costs the steps that are in it" {
+  ride = Span { who: 0, start: 0, end: 999_999_999 * ticks.per_hour }
+  expect Plan.new(151, [ride], []).steps().map(step => step.at) == [0, 75, 150]
+}
+
+test "when one ride or outage starts just as another ends, the end comes first" {
+  failure = each(Failure.all)
+  spans = [Span { who: 1, start: 5, end: 9 }, Span { who: 1, start: 2, end: 5 }]
+  steps = Plan.new(10, spans, spans.map(span => Outage { failure, span })).steps()
+  expect steps.filter(step => step.at == 5).map(step => step.action)
+    == [:write(1, :lock), :write(1, :unlock), :end(failure, 1), :begin(failure, 1)]
+}
