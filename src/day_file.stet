@@ -1,9 +1,98 @@
 // A day as text, with a line such as `ride 17 08:00:00 08:12:30.4` for each ride or outage.
-import ./plan { Plan, Span }
+import ./plan { Outage, Plan, Span }
 import ./times
 
 type Kind = ride | crash | partition
 data Item { kind: Kind, span: Span }
+
+// What the options allow.
+pub data Bounds { length: Size, scooters: Size, servers: Size }
+
+pub table Problem | message: LogLine {
+  wrong_shape     | "expected a kind, a number, a start and an end"
+  unknown_kind    | "the kind must be ride, crash or partition"
+  no_such_scooter | "the scooter must be a number below --scooters, in digits only"
+  no_such_server  | "the server must be a number below --servers, in digits only"
+  bad_start       | "the start must be a time as HH:MM:SS, with an optional .0, .2, .4, .6 or .8"
+  bad_end         | "the end must be a time as HH:MM:SS, with an optional .0, .2, .4, .6 or .8"
+  ends_too_soon   | "the end must be later than the start"
+}
+
+// Lines are counted from 1.
+pub type Refusal = bad_line(Size, Problem) | overlap(Size, Size)
+
+pub Refusal is Shown {
+  fn text(self) -> LogLine {
+    match self {
+      :bad_line(line, problem) => "line {line}: {problem.message}"
+      :overlap(first, second) => "line {second} overlaps line {first}"
+    }
+  }
+}
+
+const blanks = ascii_set(" \t")
+
+pub fn parse(contents: [u8], bounds: Bounds) -> Plan {
+  var items = List<Item>(), line_numbers = List<Size>()
+  text = contents.replace("\r\n", "\n")
+  for index, line in text.split('\n').list() {
+    words = line.cut('#').0.split_in(blanks).filter(word => not word.is_empty())
+    if words.is_empty() { continue }
+    item = parse_item(words, bounds) catch problem { fail Refusal.bad_line(index + 1, problem) }
+    items.push(item)
+    line_numbers.push(index + 1)
+  }
+
+  if find_overlap(items) is some((first, second)) {
+    fail Refusal.overlap(line_numbers[first], line_numbers[second])
+  }
+
+  var rides = List<Span>(), outages = List<Outage>()
+  for item in items {
+    match item.kind {
+      :ride => rides.push(item.span)
+      :crash => outages.push(Outage { failure: :crash, span: item.span })
+      :partition => outages.push(Outage { failure: :partition, span: item.span })
+    }
+  }
+
+  Plan.new(bounds.length, rides, outages)
+}
+
+fn parse_item(words: [[u8]], bounds: Bounds) -> Item {
+  [kind_word, who_word, start_word, end_word] = words else fail Problem.wrong_shape
+  kind = Kind.from_name(kind_word.utf8_lossy()) else fail Problem.unknown_kind
+  who = if kind is :ride {
+    who_word.parse_digits_max(10, bounds.scooters - 1) else fail Problem.no_such_scooter
+  } else {
+    who_word.parse_digits_max(10, bounds.servers - 1) else fail Problem.no_such_server
+  }
+
+  start = times.parse(start_word) else fail Problem.bad_start
+  end = times.parse(end_word) else fail Problem.bad_end
+  if end <= start { fail Problem.ends_too_soon }
+  Item { kind, span: Span { who, start, end } }
+}
+
+// Returns the positions of two items that overlap, if any do.
+fn find_overlap(items: [Item]) -> (Size, Size)? {
+  // In this order, if any two overlap then two neighbors do.
+  var order = List.filled_by(items.size, at => Size(at))
+  order.sort_by(at => (Int(items[at].kind), items[at].span.who, items[at].span.start))
+  for rank in 1..order.size {
+    (earlier, later) = (order[rank - 1], order[rank])
+    if items[earlier].overlaps(items[later]) { return (earlier, later) }
+  }
+
+  none
+}
+
+fn Item.overlaps(self, other: Item) -> Bool {
+  @kind == other.kind
+    and @span.who == other.span.who
+    and @span.start < other.span.end
+    and other.span.start < @span.end
+}
 
 pub fn print(plan: Plan) -> Text {
   var items = plan.rides.map(span => Item { kind: :ride, span })
