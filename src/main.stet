@@ -4,7 +4,7 @@ import io
 import random
 import ./cluster { Cluster }
 import ./day
-import ./day_file
+import ./day_file { Bounds, Refusal }
 import ./log { Log }
 import ./network { Faults, Percent }
 import ./plan { Demand, Plan }
@@ -39,6 +39,11 @@ claim never uses Outbox.send_alive except [Server.tick]
 type Count = u32 where it >= 1, "must be at least 1"
 type Length = Duration where it >= 1s, "must be at least 1s"
 
+// These aren't the fields' own defaults, since --day has to know whether each option was given.
+const default_rides = 1500
+const default_crashes = 6
+const default_partitions = 2
+
 // Simulates a day of scooter rides and server failures, in which idle consensus groups sleep.
 data Options {
   scooters: Count = 300,  // scooters, each with its own consensus group
@@ -46,23 +51,29 @@ data Options {
   replicas: Count = 3,    // servers in each group
   wake_limit: Count = 8,  // most wake-ups per server in a 200 ms tick
   length: Length = 24h,   // time to simulate, from midnight
-  rides: u32 = 1500,      // rides in that time
-  crashes: u32 = 6,       // server crashes in that time
-  partitions: u32 = 2,    // times that a server is cut off from the others
+  rides: u32?,            // rides in that time (1500 by default)
+  crashes: u32?,          // server crashes in that time (6 by default)
+  partitions: u32?,       // times that a server is cut off from the others (2 by default)
+  day: cli.File?,         // play this file's rides and outages instead of drawn ones
   loss: Percent = 1,      // percent of packets that are lost
   late: Percent = 1,      // percent of packets that take up to 15 s
   repeat: Percent = 1,    // percent of packets that arrive twice
   seed: u64 = 1,          // the same seed and options give the same report
   no_baseline: Bool,      // skip the slow second run, which measures the savings
   print_day: Bool,        // print the day's rides and outages, and simulate nothing
-} where 2 <= replicas <= servers, "--replicas must be at least 2, and at most --servers"
+}
+  where 2 <= replicas <= servers, "--replicas must be at least 2, and at most --servers",
+    day is none or (rides is none and crashes is none and partitions is none),
+    "--day can't be given with --rides, --crashes or --partitions"
 
 Options is cli.Cli
 
 spec fn Options.asks_for(self, demand: Demand) -> Bool {
   demand.length == @length.seconds() * ticks.per_second
     and (demand.scooters, demand.servers) == (@scooters, @servers)
-    and (demand.rides, demand.crashes, demand.partitions) == (@rides, @crashes, @partitions)
+    and demand.rides == (@rides else 1500)
+    and demand.crashes == (@crashes else 6)
+    and demand.partitions == (@partitions else 2)
 }
 
 spec fn Options.sets(self, config: Config, faults: Faults) -> Bool {
@@ -108,13 +119,19 @@ fn main() -> u8 {
   }
 
   options = cli.read<Options>("idle-groups") catch e { return cli.report(e) }
-  demand = Demand {
-    length: options.length.seconds() * ticks.per_second,
-    scooters: options.scooters,
-    servers: options.servers,
-    rides: options.rides,
-    crashes: options.crashes,
-    partitions: options.partitions,
+  today = read_or_draw_day(options) catch e {
+    return match e {
+      io.Error(reason) => io.report(2, "idle-groups: can't read the --day file: {reason}")
+      Refusal(refusal) => io.report(2, "idle-groups: bad --day file: {refusal}")
+    }
+  }
+
+  if options.print_day {
+    io.with_stdout(add => add(day_file.print(today))) catch e {
+      return io.report(3, "idle-groups: the printed day is incomplete: {e}")
+    }
+
+    return 0
   }
 
   config = Config {
@@ -125,16 +142,6 @@ fn main() -> u8 {
   }
 
   faults = Faults { loss: options.loss, late: options.late, repeat: options.repeat }
-
-  var plan_rng = random.new(options.seed)
-  today = Plan.draw(demand, edit plan_rng)
-  if options.print_day {
-    io.with_stdout(add => add(day_file.print(today))) catch e {
-      return io.report(3, "idle-groups: the printed day is incomplete: {e}")
-    }
-
-    return 0
-  }
 
   // This starts afresh, so that the report depends on the day, and not on what it took to draw it.
   rng = random.new(options.seed)
@@ -150,4 +157,24 @@ fn main() -> u8 {
   }
 
   if outcome.damaged_log is none and baseline?.damaged_log is none { 0 } else { 1 }
+}
+
+fn read_or_draw_day(options: Options) -> Plan {
+  length = options.length.seconds() * ticks.per_second
+  if options.day is some(file) {
+    bounds = Bounds { length, scooters: options.scooters, servers: options.servers }
+    return day_file.parse(io.read(file.path()), bounds)
+  }
+
+  demand = Demand {
+    length,
+    scooters: options.scooters,
+    servers: options.servers,
+    rides: options.rides else default_rides,
+    crashes: options.crashes else default_crashes,
+    partitions: options.partitions else default_partitions,
+  }
+
+  var rng = random.new(options.seed)
+  Plan.draw(demand, edit rng)
 }

@@ -1,5 +1,5 @@
 // These tests run the real main on a simulated machine.
-import server/scenarios { CommandResult, run_command, start_command }
+import server/scenarios { CommandResult, run_command, start_command, write_file }
 
 const golden_files = embed "../test/golden/"
 const small = "--scooters 6 --servers 3 --wake-limit 2"
@@ -7,10 +7,11 @@ const no_outages = "--crashes 0 --partitions 0"
 
 fn with_tool(scene: fn()) { scenarios.run(main, autostart: false, scene) }
 
-fn expect_report(file_name: Str, arguments: Str) {
+fn expect_report(file_name: Str, arguments: Str, day_text: Str = "") {
   (_, expected) = golden_files.first_where(((name, _)) => name == file_name)
     else panic("the report is in test/golden")
   with_tool(() => {
+    write_file("day.txt", day_text)
     expect run_command(arguments) == CommandResult { stdout: expected.utf8_lossy() }
   })
 }
@@ -126,5 +127,123 @@ test "bad options are refused with exit code 2" with scenarios {
   with_tool(() => {
     result = run_command(bad.arguments)
     expect result.exit_code == 2 and result.stdout == "" and result.stderr.contains(bad.complaint)
+  })
+}
+
+test "a file's day is played in both runs" with scenarios {
+  day_text = """
+    # Server 2 dies just before the rush.
+    ride 7 00:02:00 00:02:45
+    ride 2 00:02:00 00:03:00.2
+    crash 2 00:01:59.8 00:04:00
+    ride 1 00:02:00 00:02:10
+    ride 0 00:02:00 00:02:10
+    ride 11 00:05:00 00:12:00
+    ride 7 00:02:45 00:03:00
+    ride 5 00:02:01 00:02:30
+    ride 3 00:10:00 00:15:00
+
+    """
+
+  arguments = "--day day.txt --length 10m --scooters 12 --wake-limit 1"
+  expect_report("crash_before_rush.txt", arguments, day_text)
+}
+
+test "a file's outages may touch or overlap, and its ride may outlast the run" with scenarios {
+  day_text = """
+    crash 0 00:01:00 00:02:00
+    crash 0 00:02:00 00:03:30
+    partition 1 00:01:00 00:03:00
+    crash 1 00:01:30 00:02:00
+    ride 0 00:01:10 00:01:20
+    ride 0 00:01:20 00:01:30
+    ride 1 00:04:59.8 999999999:00:00
+
+    """
+
+  arguments = "--day day.txt --length 5m --scooters 2 --servers 3 --loss 0 --late 0 --repeat 0"
+  expect_report("no_majority.txt", arguments, day_text)
+}
+
+test "unlocks that never commit are ranked by their wait so far" with scenarios {
+  day_text = """
+    ride 2 00:00:00 00:00:15
+    ride 1 00:00:00 00:00:15.2
+    ride 1 00:00:30.4 00:01:00
+    """
+
+  arguments = "--day day.txt --length 1m --scooters 3 --servers 3 --loss 100 --no-baseline"
+  expect_report("no_unlock_commits.txt", arguments, day_text)
+}
+
+test "a file's day is printed in order, without what starts too late" with scenarios {
+  day_text = "# Friday\r\n"
+    + "\r\n"
+    + "ride\t10  08:00:00 08:12:30 # late for work\r\n"
+    + "  ride 9 008:00:00.0 08:00:00.2\r\n"
+    + "partition 0 08:00:00 08:01:00\r\n"
+    + "crash 4 08:00:00 08:00:02.4\r\n"
+    + "crash 0 08:00:00 08:00:30\r\n"
+    + "ride 299 24:59:59.8 100:00:00\r\n"
+    + "ride 3 25:00:00 25:10:00\r\n"
+    + "ride 10 07:30:00 08:00:00\r\n"
+
+  arguments = "--day day.txt --length 25h --print-day"
+  expect_report("untidy.txt", arguments, day_text)
+}
+
+fn expect_refusal(arguments: Str, day_text: Str, complaint: Str) {
+  with_tool(() => {
+    write_file("day.txt", day_text)
+    result = run_command("--length 1m {arguments} {each("", "--print-day")}")
+    expect result.exit_code == 2 and result.stdout == "" and result.stderr.contains(complaint)
+  })
+}
+
+test "a file with bad lines is refused for the first" with scenarios {
+  day_text = """
+    # two bad lines
+
+    ride 5 00:00:10 00:00:20
+    crash 5 09:00:00 09:01:00
+    ride 1 00:00:10.1 00:00:20
+
+    """
+
+  expect_refusal("--day day.txt", day_text, "line 4: the server must be a number below --servers")
+}
+
+test "a file with an overlap is refused for both of its lines" with scenarios {
+  day_text = """
+    ride 3 00:00:29.8 00:00:40
+    ride 4 00:00:15 00:00:50
+    ride 3 00:00:10 00:00:30
+
+    """
+
+  expect_refusal("--day day.txt", day_text, "line 1 overlaps line 3")
+}
+
+test "a missing file is refused" with scenarios {
+  expect_refusal("--day missing.txt", "", "no such file")
+}
+
+test "--day can't be given with a count to draw, whatever its value" with scenarios {
+  option = each("--rides", "--crashes", "--partitions")
+  expect_refusal("--day day.txt {option} {each(0, 2, 6, 1500)}", "", "--day can't be given with")
+}
+
+test "a printed day gives the same report, however its lines are reordered" (seed: u32)
+    with scenarios {
+  // In so short a day, many things start in the same tick.
+  options = "--length 12s --scooters 12 --servers 7 --seed {seed}"
+  drawn = "{options} --rides 12 --crashes 3 --partitions 3"
+  with_tool(() => {
+    printed = run_command("{drawn} --print-day").stdout
+    var lines = printed.lines(), rng = random.new(seed)
+    rng.shuffle(edit lines)
+    write_file("day.txt", lines.join("\n"))
+    replayed = run_command("{options} --day day.txt")
+    expect replayed.exit_code == 0 and replayed == run_command(drawn)
   })
 }
