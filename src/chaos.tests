@@ -2,17 +2,19 @@
 // all the servers checks the rules in NOTES.md, without asking the code for its own opinion.
 import random
 import ./cluster { Cluster, Failure }
+import ./day_file { Bounds }
 import ./fleet { Fleet }
 import ./network { Faults }
 import ./replica { Replica }
 import ./server { Config }
 import ./ticks
+import ./times
 import ./wire { Entry, GroupId, Packet, ServerId, Term }
 
 type World {
   cluster: Cluster,
   fleet: Fleet,
-  failures: List<Failure?>,
+  failures: List<List<Failure>>,  // Those that each server has now.
   crashed_at: List<Size>,
   awake: Set<(ServerId, GroupId)> = Set(),  // As of the last tick.
   leaders: Map<(GroupId, Term), ServerId> = Map(),
@@ -23,7 +25,7 @@ fn World.new(config: Config, faults: Faults, seed: Int) -> World {
   World {
     cluster: Cluster.new(config, faults, random.new(seed)),
     fleet: Fleet.new(config),
-    failures: List.filled(config.servers, none),
+    failures: List.filled(config.servers, List<Failure>()),
     crashed_at: List.filled(config.servers, Size(0)),
     histories: List.filled(config.groups, List<Entry>()),
   }
@@ -31,16 +33,23 @@ fn World.new(config: Config, faults: Faults, seed: Int) -> World {
 
 fn World.break_server(edit self, id: ServerId, failure: Failure) {
   @mend_server(id)
-  @cluster.begin(failure, id)
-  @failures[id] = failure
-  @crashed_at[id] = @cluster.now
+  @begin(failure, id)
 }
 
 fn World.mend_server(edit self, id: ServerId) {
-  if @failures[id].take() is some(failure) {
-    @cluster.end(failure, id)
-    if failure is :crash { @awake.retain(pair => pair.0 != id) }
-  }
+  while @failures[id].last() is some(failure) { @end(failure, id) }
+}
+
+fn World.begin(edit self, failure: Failure, id: ServerId) {
+  @cluster.begin(failure, id)
+  @failures[id].push(failure)
+  @crashed_at[id] = @cluster.now
+}
+
+fn World.end(edit self, failure: Failure, id: ServerId) {
+  @cluster.end(failure, id)
+  @failures[id].retain(other => other != failure)
+  if failure is :crash { @awake.retain(pair => pair.0 != id) }
 }
 
 fn World.run(edit self, tick_count: Int) {
@@ -114,7 +123,7 @@ fn World.check_sleeper(self, sleeper: Replica) {
     expect entries.first_items(node.log.entries.size) == node.log.entries[..]
   }
 
-  is_long_gone = @failures[leader] is not none and @cluster.now > @crashed_at[leader] + noticed
+  is_long_gone = not @failures[leader].is_empty() and @cluster.now > @crashed_at[leader] + noticed
   if is_long_gone and leader != node.id and @cluster.is_up[node.id] {
     expect @cluster.servers[node.id].queue.has(node.group)
   }
@@ -234,4 +243,69 @@ test "a leader fails just as it sends its sleep messages, which arrive late" (se
   })
 
   world.expect_recovery()
+}
+
+data Line { kind: Text, who: Size, start: Size, end: Size }
+
+// Unlike a drawn day's, these may start at midnight, last one tick or follow each other at once,
+// and a server's crashes overlap its partitions.
+fn draw_lines(config: Config, length: Size, edit rng: random.Rng) -> List<Line> {
+  var lines = List<Line>()
+  for kind in ["ride", "crash", "partition"] {
+    count = if kind == "ride" { config.groups } else { config.servers }
+    for who in 0..count {
+      var end: Size = 0
+      while end < length {
+        start = if rng.chance(0.4) { end } else { end + rng.below(2 * length) }
+        end = start + 1 + draw_pause(edit rng)
+        lines.push(Line { kind, who, start, end })
+      }
+    }
+  }
+
+  rng.shuffle(edit lines)
+  lines
+}
+
+fn World.check_outages(self, lines: [Line]) {
+  under_way = lines.filter(line => line.start <= @cluster.now < line.end)
+  for id, failures in @failures {
+    expect @cluster.is_up[id] == not failures.has(:crash)
+    for failure in Failure.all {
+      expect failures.has(failure)
+        == under_way.any(line => line.kind == failure.name and line.who == id)
+    }
+  }
+}
+
+test "a file's day is played as written, and the rules hold" (seed: u32, weather: Weather) {
+  set_time_limit(120s)
+  var rng = random.stream(seed, 1)
+  config = draw_config(4, edit rng)
+  length = 6 * ticks.per_minute
+  lines = draw_lines(config, length, edit rng)
+  text =
+    lines.map(line => "{line.kind} {line.who} {times.exact(line.start)} {times.exact(line.end)}")
+  bounds = Bounds { length, scooters: config.groups, servers: config.servers }
+  steps = day_file.parse(text.join("\n"), bounds).steps()
+
+  var world = World.new(config, weather.faults, seed)
+  for now in 0..length {
+    for step in steps.filter(due => due.at == now) {
+      match step.action {
+        :write(scooter, event) => world.fleet.record(scooter, event, now)
+        :begin(failure, server) => world.begin(failure, server)
+        :end(failure, server) => world.end(failure, server)
+      }
+    }
+
+    world.check_outages(lines)
+    world.run(1)
+  }
+
+  world.expect_recovery()
+  unlocks = world.fleet.unlocks(world.cluster.now)
+  rides = lines.filter(line => line.kind == "ride" and line.start < length)
+  expect unlocks.map(unlock => (unlock.scooter, unlock.start)).sorted()
+    == rides.map(ride => (ride.who, ride.start)).sorted()
 }

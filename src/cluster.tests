@@ -85,6 +85,19 @@ test "a group falls asleep without a follower that failed after it had caught up
   expect cluster.is_asleep(0) and cluster.tally.woken(:election) == 1
 }
 
+test "a server's crash and partition each end at their own time" {
+  var cluster = sleeping_cluster(1)
+  (first, second) = each((Failure.crash, Failure.partition), (Failure.partition, Failure.crash))
+  for failure in Failure.all { cluster.begin(failure, 0) }
+  cluster.end(first, 0)
+  cluster.run(settle)
+  expect cluster.sleeping_groups() < groups and cluster.tally.woken(:leader_restarted) == 0
+
+  cluster.end(second, 0)
+  cluster.run(settle)
+  expect cluster.sleeping_groups() == groups
+}
+
 test "a gap in the signals that's shorter than the suspicion time wakes nothing" {
   var cluster = sleeping_cluster(1)
   terms = cluster.terms()

@@ -31,8 +31,25 @@ expect_line first 'in one tick: 1 \(the limit is 1\)'
 expect_line first '^news of a newer term +[1-9]'
 expect_line first '^audit of the logs +passed$'
 
+# So it does when it's printed, and replayed with its lines in another order.
+"$PROGRAM" $terrible --print-day | sort -r > printed
+"$PROGRAM" --no-baseline --length 6h --wake-limit 1 --loss 20 --late 20 --day printed > replayed
+cmp first replayed
+
+# A file of 100,000 lines loads in a few seconds, even if they're all one scooter's, latest first.
+awk 'function clock(s) { return sprintf("%02d:%02d:%02d.0", s / 3600, s / 60 % 60, s % 60) }
+  BEGIN { for (s = 99999; s >= 0; s--) print "ride 0", clock(s), clock(s + 1) }' > long
+timeout 10 "$PROGRAM" --day long --length 28h --print-day > loaded
+sort long | cmp - loaded
+
 # A report that can't be written ends with exit code 3.
 status=0
 "$PROGRAM" --length 1s > /dev/full 2> complaint || status=$?
 [ "$status" -eq 3 ] || { echo "expected exit code 3, not $status"; exit 1; }
 expect_line complaint 'the report is incomplete'
+
+# So does a printed day.
+status=0
+"$PROGRAM" --print-day > /dev/full 2> complaint || status=$?
+[ "$status" -eq 3 ] || { echo "expected exit code 3, not $status"; exit 1; }
+expect_line complaint 'the printed day is incomplete'
