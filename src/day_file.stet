@@ -32,10 +32,28 @@ pub Refusal is Shown {
 
 const blanks = ascii_set(" \t")
 
+spec fn Bounds.admit(self, item: Item) -> Bool {
+  item.span.start < item.span.end
+    and item.span.who < if item.kind is :ride { @scooters } else { @servers }
+}
+
 pub fn parse(contents: [u8], bounds: Bounds) -> Plan {
+  // No accepted file names a scooter or server that isn't there, or ends anything before it starts.
+  claim if succeeds {
+    every ride in result.rides { ride.who < bounds.scooters and ride.start < ride.end }
+  }
+
+  claim if succeeds {
+    every outage in result.outages {
+      outage.span.who < bounds.servers and outage.span.start < outage.span.end
+    }
+  }
+
   var items = List<Item>(), line_numbers = List<Size>()
   text = contents.replace("\r\n", "\n")
   for index, line in text.split('\n').list() {
+    invariant every item in items { bounds.admit(item) }
+
     words = line.cut('#').0.split_in(blanks).filter(word => not word.is_empty())
     if words.is_empty() { continue }
     item = parse_item(words, bounds) catch problem { fail Refusal.bad_line(index + 1, problem) }
@@ -49,6 +67,11 @@ pub fn parse(contents: [u8], bounds: Bounds) -> Plan {
 
   var rides = List<Span>(), outages = List<Outage>()
   for item in items {
+    invariant every ride in rides { ride.who < bounds.scooters and ride.start < ride.end }
+    invariant every outage in outages {
+      outage.span.who < bounds.servers and outage.span.start < outage.span.end
+    }
+
     match item.kind {
       :ride => rides.push(item.span)
       :crash => outages.push(Outage { failure: :crash, span: item.span })
@@ -60,6 +83,8 @@ pub fn parse(contents: [u8], bounds: Bounds) -> Plan {
 }
 
 fn parse_item(words: [[u8]], bounds: Bounds) -> Item {
+  claim if succeeds { bounds.admit(result) }
+
   [kind_word, who_word, start_word, end_word] = words else fail Problem.wrong_shape
   kind = Kind.from_name(kind_word.utf8_lossy()) else fail Problem.unknown_kind
   who = if kind is :ride {
@@ -76,18 +101,40 @@ fn parse_item(words: [[u8]], bounds: Bounds) -> Item {
 
 // Returns the positions of two items that overlap, if any do.
 fn find_overlap(items: [Item]) -> (Size, Size)? {
+  proved require every item in items { item.span.start < item.span.end }
+  claim if result is none {
+    every at, item in items {
+      every other in 0..at { not items[other].overlaps(item) }
+    }
+  }
+
+  claim if result is some((first, second)) {
+    first != second and items[first].overlaps(items[second])
+  }
+
   // In this order, if any two overlap then two neighbors do.
   var order = List.filled_by(items.size, at => Size(at))
+  spec unsorted = order
   order.sort_by(at => (Int(items[at].kind), items[at].span.who, items[at].span.start))
   for rank in 1..order.size {
+    invariant every high in 0..min(rank, order.size) {
+      every low in 0..high { not items[order[low]].overlaps(items[order[high]]) }
+    }
+
     (earlier, later) = (order[rank - 1], order[rank])
     if items[earlier].overlaps(items[later]) { return (earlier, later) }
   }
 
+  prove every at in 0..items.size { unsorted[at] == at and order.has(unsorted[at]) }
   none
 }
 
 fn Item.overlaps(self, other: Item) -> Bool {
+  claim if @span.start < @span.end and other.span.start < other.span.end {
+    share_a_tick = max(@span.start, other.span.start) < min(@span.end, other.span.end)
+    result == (share_a_tick and (@kind, @span.who) == (other.kind, other.span.who))
+  }
+
   @kind == other.kind
     and @span.who == other.span.who
     and @span.start < other.span.end

@@ -76,6 +76,11 @@ spec fn Options.asks_for(self, demand: Demand) -> Bool {
     and demand.partitions == (@partitions else 2)
 }
 
+spec fn Options.allows(self, bounds: Bounds) -> Bool {
+  bounds.length == @length.seconds() * ticks.per_second
+    and (bounds.scooters, bounds.servers) == (@scooters, @servers)
+}
+
 spec fn Options.sets(self, config: Config, faults: Faults) -> Bool {
   (config.groups, config.servers, config.replicas) == (@scooters, @servers, @replicas)
     and config.wake_limit == @wake_limit
@@ -105,6 +110,24 @@ fn main() -> u8 {
 
   claim before day.play(_, used_config, used_faults, _) {
     last cli.read<Options> returned given and given.sets(used_config, used_faults)
+  }
+
+  claim before day_file.parse(contents, bounds) {
+    last cli.read<Options> returned given
+      and given.allows(bounds)
+      and last io.read returned whole_file
+      and contents == whole_file
+  }
+
+  // Nothing is played or printed without a whole day, and both runs play just that day.
+  claim before io.with_stdout(_) { read_or_draw_day returned _ }
+  claim before day.play(played, _, _, _) {
+    last read_or_draw_day returned chosen and played == chosen
+  }
+
+  // Their chance comes from the seed alone.
+  claim before day.play(_, _, _, chance) {
+    last cli.read<Options> returned given and identical(chance, random.new(given.seed))
   }
 
   // The report compares a run that may sleep with one that may not.
@@ -160,6 +183,10 @@ fn main() -> u8 {
 }
 
 fn read_or_draw_day(options: Options) -> Plan {
+  claim if succeeds and options.day is not none {
+    last day_file.parse returned parsed and result == parsed
+  }
+
   length = options.length.seconds() * ticks.per_second
   if options.day is some(file) {
     bounds = Bounds { length, scooters: options.scooters, servers: options.servers }

@@ -40,6 +40,10 @@ const longest_outage = 10 * ticks.per_minute
 // Leaves out what starts too late, and puts the rest in an order that doesn't depend on the one
 // that it came in.
 pub fn Plan.new(length: Size, rides: [Span], outages: [Outage]) -> Plan {
+  claim result.length == length
+  claim is_permutation(result.rides, rides.filter(ride => ride.start < length))
+  claim is_permutation(result.outages, outages.filter(outage => outage.span.start < length))
+
   var kept_rides = rides.filter(ride => ride.start < length)
   kept_rides.sort_by(ride => (ride.start, ride.who))
   var kept_outages = outages.filter(outage => outage.span.start < length)

@@ -125,6 +125,13 @@ fn unlocks(with_sleep: [Unlock], baseline: List<Unlock>?) -> Text {
 }
 
 fn slowest_unlocks(all: [Unlock]) -> List<Unlock> {
+  claim result.size == min(all.size, 5) and every shown in result { all.has(shown) }
+
+  // No rider who's left out waited longer than one who's shown.
+  claim every unlock in all {
+    result.has(unlock) or every shown in result { shown.wait >= unlock.wait }
+  }
+
   var ranked = all.sorted_by(unlock => (-unlock.wait, unlock.start, unlock.scooter))
   ranked.truncate(listed_unlocks)
   ranked
