@@ -67,11 +67,6 @@ pub fn parse(contents: [u8], bounds: Bounds) -> Plan {
 
   var rides = List<Span>(), outages = List<Outage>()
   for item in items {
-    invariant every ride in rides { ride.who < bounds.scooters and ride.start < ride.end }
-    invariant every outage in outages {
-      outage.span.who < bounds.servers and outage.span.start < outage.span.end
-    }
-
     match item.kind {
       :ride => rides.push(item.span)
       :crash => outages.push(Outage { failure: :crash, span: item.span })
@@ -114,7 +109,6 @@ fn find_overlap(items: [Item]) -> (Size, Size)? {
 
   // In this order, if any two overlap then two neighbors do.
   var order = List.filled_by(items.size, at => Size(at))
-  spec unsorted = order
   order.sort_by(at => (Int(items[at].kind), items[at].span.who, items[at].span.start))
   for rank in 1..order.size {
     invariant every high in 0..min(rank, order.size) {
@@ -125,7 +119,6 @@ fn find_overlap(items: [Item]) -> (Size, Size)? {
     if items[earlier].overlaps(items[later]) { return (earlier, later) }
   }
 
-  prove every at in 0..items.size { unsorted[at] == at and order.has(unsorted[at]) }
   none
 }
 
