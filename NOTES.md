@@ -1,7 +1,10 @@
 # Notes
 
 ## Open questions about the spec
-None.
+- May hurried replicas exceed `--wake-limit`? The ticket for `--unlocks-first` says that one "wakes
+  in that same tick, however long the queue is", but SPEC.md says that wake-ups per tick never
+  exceed the limit. They clash when a server has more hurried replicas than its limit. The limit
+  (rule 4) is kept: the rest stay at the front, in order, and wake in the next ticks.
 
 ## Rules that must always hold
 1. A group never sleeps with an uncommitted entry, and its leader only puts it to sleep once every
@@ -27,6 +30,9 @@ None.
     alone, whether the day was drawn or read.
 11. A day's file is played as written, in both runs, or refused whole.
 12. Every rule on sleeping, waking and confirmed writes holds for any accepted file.
+13. A hurried replica never waits behind one that isn't hurried.
+14. A replica that's passed stays queued until it wakes or its server crashes.
+15. Without `--unlocks-first`, nothing is hurried, and waking is first come, first served.
 
 The owner doesn't require proofs of agreement between servers, or of recovery.
 
@@ -39,9 +45,19 @@ The owner doesn't require proofs of agreement between servers, or of recovery.
   It loses the wake queue, messages held for sleepers, and what the server knew of the others.
 - A restarted server wakes all its replicas, since it can't know what it missed. So does a new one,
   which the report counts as "first start".
-- A group that's already queued keeps its place, and is reported under its first reason.
-- A write waits its turn in the same queue as everything else, so a low limit slows writes after a
-  restart.
+- A group that's already queued keeps its place unless it's hurried. Either way it's counted once,
+  under its first reason, and its wait runs from when it first joined.
+- A write that hurries nothing waits its turn in the same queue as everything else, so a low limit
+  slows writes after a restart.
+- With `--unlocks-first`, in both runs, an unlock hurries a replica that it finds queued or puts in
+  the queue. Nothing else hurries one, and hurrying queues nothing.
+- Hurried replicas wake first, in the order that their unlocks first reached the server, and so in
+  the same tick if the limit allows. Those that they pass keep their order.
+- An unlock reaches a replica from its scooter, at any server that it tries, or among a leader's log
+  entries. Either way it hurries even if it's already committed. One that's behind an earlier write
+  of its scooter isn't sent yet.
+- Log entries that a replica ignores hurry nothing. That includes those that it drops because it
+  already holds a message of a newer term from the same server.
 - A follower that's awake under a sleeping leader calls an election, which wakes the leader. That's
   counted as "a call for an election", even if the follower had only restarted or missed the sleep
   message.
