@@ -1,4 +1,5 @@
-// The groups that one server has yet to wake. It's first come, first served, so none can starve.
+// The groups that one server has yet to wake. It's first come, first served, except that those
+// that have been hurried go ahead of the rest.
 import ./wire { GroupId }
 
 pub table Reason   | label: Str                  | is_leader_lost: Bool {
@@ -16,7 +17,11 @@ pub type Limit = Int where it >= 1
 
 pub data WakeUp { group: GroupId, reason: Reason, queued_at: Size }
 
-pub type WakeQueue { pub readonly waiting: List<WakeUp> = [], groups: Set<GroupId> = Set() }
+pub type WakeQueue {
+  pub readonly waiting: List<WakeUp> = [],
+  groups: Set<GroupId> = Set(),
+  pub readonly hurried: Set<GroupId> = Set(),  // These are at the front of the line.
+}
   // `groups` is an index, and every group in it really has a place in the line.
   claim every group in @groups {
     any wake_up in @waiting { wake_up.group == group }
@@ -45,7 +50,18 @@ pub fn WakeQueue.add(edit self, wake_up: WakeUp) {
   @waiting.push(wake_up)
 }
 
-// Removes and returns the groups that have waited longest.
+// Moves a waiting group ahead of all that aren't hurried. One that's already hurried keeps its
+// place.
+pub fn WakeQueue.hurry(edit self, group: GroupId) {
+  if not @groups.has(group) or @hurried.has(group) { return }
+  at = @waiting.find_where(wake_up => wake_up.group == group)
+    else panic("every group in the index has a place in the line")
+  moved = @waiting.remove(at)
+  @waiting.insert(@hurried.size, moved)
+  @hurried.add(group)
+}
+
+// Removes and returns the groups at the front of the line.
 pub fn WakeQueue.release(edit self, limit: Limit) -> List<WakeUp> {
   claim result.size == min(limit, old @waiting.size)
   claim result + @waiting == old @waiting
@@ -67,6 +83,10 @@ pub fn WakeQueue.release(edit self, limit: Limit) -> List<WakeUp> {
   count = min(limit, @waiting.size)
   released = copy @waiting[..count]
   @waiting.remove_range(0, count)
-  for wake_up in released { @groups.swap_remove(wake_up.group) }
+  for wake_up in released {
+    @groups.swap_remove(wake_up.group)
+    @hurried.swap_remove(wake_up.group)
+  }
+
   released
 }

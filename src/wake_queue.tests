@@ -18,3 +18,37 @@ test "a group waits once, with its first reason, and can be queued again afterwa
   queue.add(again)
   expect queue.release(9) == [again]
 }
+
+fn WakeQueue.release_groups(edit self, limit: Limit) -> List<GroupId> {
+  @release(limit).map(wake_up => wake_up.group)
+}
+
+test "hurried groups go first, in the order that they were first hurried, and within the limit" {
+  var queue = WakeQueue.new()
+  for group in 0..7 { queue.add(for_write(group)) }
+  for group in [5, 2, 4, 5] { queue.hurry(GroupId(group)) }
+  expect queue.release_groups(2) == [5, 2]
+  queue.hurry(6)
+  queue.hurry(4)
+  expect queue.release_groups(9) == [4, 6, 0, 1, 3]
+}
+
+test "a hurried group keeps its first reason, and the time that it joined" {
+  var queue = WakeQueue.new()
+  first = WakeUp { group: 2, reason: :election, queued_at: 4 }
+  queue.add(for_write(1))
+  queue.add(first)
+  queue.hurry(2)
+  queue.add(for_write(2))
+  expect queue.release(9) == [first, for_write(1)]
+}
+
+test "hurrying queues nothing, and doesn't carry over to a group's next wait" {
+  var queue = WakeQueue.new()
+  queue.add(for_write(2))
+  queue.hurry(2)
+  queue.hurry(3)
+  expect queue.release_groups(9) == [2]
+  for group in 1..=3 { queue.add(for_write(group)) }
+  expect queue.release_groups(9) == [1, 2, 3]
+}
