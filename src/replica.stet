@@ -165,7 +165,11 @@ pub fn Replica.tick(edit self, edit out: Outbox) {
   }
 }
 
-// Returns true if the message has been held, and the replica needs waking to deal with it.
+// Whether it will act on that message when it wakes.
+pub fn Replica.holds(self, from: ServerId, message: Message) -> Bool { @held.get(from) == message }
+
+// Returns true if the replica needs waking, since it holds the message, or one of a newer term from
+// the same sender.
 pub fn Replica.receive(edit self, from: ServerId, message: Message, edit out: Outbox) -> Bool {
   claim @mode == old @mode
   claim if @mode is not :awake { identical(@node, old @node) and out == old out }

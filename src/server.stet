@@ -15,6 +15,7 @@ pub data Config {
   replicas: Size = 3,
   wake_limit: Limit,
   may_sleep: Bool = true,
+  unlocks_first: Bool = false,  // Whether an unlock hurries a replica that's waiting to wake.
 } where 2 <= replicas <= servers
 
 // Groups are dealt round the servers, so each server holds about the same number.
@@ -61,9 +62,10 @@ pub type Server {
     }
   }
 
-  // Nobody jumps the queue: outside a tick or a restart, it only grows at the back.
+  // Unless unlocks go first, nobody jumps the queue: outside a tick or a restart, it only grows at
+  // the back.
   claim every pub method except [tick, restart] {
-    (old @queue.waiting).is_prefix_of(@queue.waiting)
+    @config.unlocks_first or (old @queue.waiting).is_prefix_of(@queue.waiting)
   }
 
   claim every method { @id == old @id and @config == old @config }
@@ -164,6 +166,7 @@ pub fn Server.submit(edit self, group: GroupId, write: Write) -> Answer {
     @queue.add(WakeUp { group, reason: :write, queued_at: @uptime })
   }
 
+  if @config.unlocks_first and write.event is :unlock { @queue.hurry(group) }
   answer
 }
 
@@ -276,6 +279,11 @@ pub fn Server.receive(edit self, packet: Packet) {
       edit replica = @replicas.get(group) else panic("only a group's members are sent its messages")
       if replica.receive(packet.from, message, edit @out) {
         @queue.add(WakeUp { group, reason: reason_to_wake(message.body), queued_at: @uptime })
+        if @config.unlocks_first
+            and message.body.has_unlock()
+            and replica.holds(packet.from, message) {
+          @queue.hurry(group)
+        }
       }
     }
     :sleep(group, sleep) => {

@@ -1,4 +1,4 @@
-import ./wire { Append, Candidacy, Entry, Message, Payload, Sleep }
+import ./wire { Append, Candidacy, Entry, Event, Message, Payload, Sleep }
 
 // These tests play servers 1 and 2 to a real server 0. Server 1 leads the even groups of the ten,
 // and server 2 the odd ones.
@@ -35,9 +35,9 @@ fn heartbeat(wakes: Size, term: Size = 1) -> Message {
 }
 
 // Every group follows its leader, and those from `first_asleep` on are asleep.
-fn follower(first_asleep: GroupId = 0) -> Server {
+fn follower(first_asleep: GroupId = 0, unlocks_first: Bool = false) -> Server {
   var rng = random.new(1)
-  var server = Server.new(0, config, edit rng)
+  var server = Server.new(0, Config { ..config, unlocks_first }, edit rng)
   expect server.run(5, [1, 2], :first_start).size == 5
   for group in 0..10 {
     leader = 1 + group % 2
@@ -186,9 +186,9 @@ test "a follower that wakes for a failed leader forgets it, and so may vote at o
   expect server.out.packets.last()?.payload == :raft(0, Message { term: 1, body: :vote(:trial) })
 }
 
-test "a write, a message and a restart share one queue, which notes when each joined it" {
-  // It wins group 0, and puts that to sleep.
-  var server = follower(first_asleep: 1)
+// Like `follower`, but it has won group 0, and put that to sleep.
+fn sleeping_leader(unlocks_first: Bool = false) -> Server {
+  var server = follower(first_asleep: 1, unlocks_first: unlocks_first)
   while server.replicas[0].node.role is :follower { _ = server.run(1, [1, 2], :write) }
   server.hear(1, :raft(0, Message { term: 1, body: :vote(:trial) }))
   server.hear(1, :raft(0, Message { term: 2, body: :vote(:real) }))
@@ -197,7 +197,11 @@ test "a write, a message and a restart share one queue, which notes when each jo
   }
 
   expect server.run(2 * ticks.idle, [1, 2], :write).is_empty()
+  server
+}
 
+test "a write, a message and a restart share one queue, which notes when each joined it" {
+  var server = sleeping_leader()
   now = server.uptime
   expect server.submit(0, Write { number: 1, event: :unlock }) == :needs_waking
   server.hear(1, :raft(2, heartbeat(wakes: 2)))
@@ -274,4 +278,91 @@ test "a follower that has woken or restarted answers a heartbeat from before its
   _ = server.tick()
   answer: Payload = :raft(0, Message { term: 1, body: :accepted(1) })
   expect server.take_packets().any(packet => packet.payload == answer)
+}
+
+const unlock = Write { number: 1, event: :unlock }
+
+// An append whose write is already committed, and is neither its first entry nor its last.
+fn entries_with(event: Event, wakes: Size = 2, term: Size = 1) -> Message {
+  entries: List<Entry> = [
+    Entry { term: 1 },
+    Entry { term, write: Write { number: 1, event } },
+    Entry { term, write: Write { number: 2, event: :position } },
+  ]
+
+  Message { term, body: :append(Append { after: 0, after_term: 0, entries, committed: 3, wakes }) }
+}
+
+fn Server.line(self) -> List<GroupId> { @queue.waiting.map(wake_up => wake_up.group) }
+
+test "only an unlock hurries, from a scooter or a leader, and only if unlocks go first" {
+  unlocks_first = each(true, false)
+  event = each(Event.all)
+  var server = follower(unlocks_first: unlocks_first)
+  server.restart()
+  if each(true, false) {
+    expect server.submit(8, Write { number: 1, event }) == :not_leader(none)
+  } else {
+    server.hear(1, :raft(8, entries_with(event)))
+  }
+
+  expected: List<GroupId> = if unlocks_first and event is :unlock { [8, 0] } else { [0, 1] }
+  expect server.run(1, [], :own_restart) == [expected]
+}
+
+test "an unlock hurries the leader or follower that it queues" {
+  var server = sleeping_leader(unlocks_first: true)
+  server.hear(2, :alive, boot: 1)
+  server.hear(1, :raft(4, entries_with(:unlock)))
+  expect server.submit(0, unlock) == :needs_waking
+  expect server.line() == [4, 0, 1, 3, 5, 7, 9]
+  expect server.tick().map(wake_up => wake_up.reason) == [:leader_message, :write]
+}
+
+test "more unlocks than the limit wake at the limited pace, ahead of everything else" {
+  var server = follower(unlocks_first: true)
+  server.restart()
+  for group in [9, 4, 7, 6, 5] { _ = server.submit(GroupId(group), unlock) }
+  expect server.run(1, [], :own_restart) == [[9, 4]]
+  for group in [3, 5, 6, 9] { _ = server.submit(GroupId(group), unlock) }
+  expect server.run(5, [], :own_restart) == [[7, 6], [5, 3], [0, 1], [2, 8]]
+}
+
+test "a sleeping follower that isn't queued only points an unlock to its leader" {
+  var server = follower(unlocks_first: true)
+  expect server.submit(9, unlock) == :not_leader(2) and server.line().is_empty()
+  server.hear(2, :alive, boot: 1)
+  expect server.line() == [1, 3, 5, 7, 9]
+  expect server.submit(9, unlock) == :not_leader(2) and server.line() == [9, 1, 3, 5, 7]
+}
+
+test "a scooter's unlock hurries a replica that has already committed it" {
+  var server = follower(first_asleep: 10, unlocks_first: true)
+  server.hear(1, :raft(8, entries_with(:unlock)))
+  server.restart()
+  expect server.submit(8, unlock) == :committed and server.line().first() == 8
+}
+
+test "a heartbeat or a call for an election neither hurries a replica nor undoes its hurry" {
+  candidacy = Candidacy { round: :real, log_size: 1, last_term: 1 }
+  message = each(heartbeat(wakes: 2), Message { term: 2, body: :ask_vote(candidacy) })
+  var server = follower(unlocks_first: true)
+  server.hear(2, :alive, boot: 1)
+  server.hear(1, :raft(2, message))
+  server.hear(1, :raft(4, entries_with(:unlock)))
+  server.hear(1, :raft(4, message))
+  expect server.line() == [4, 1, 3, 5, 7, 9, 2]
+}
+
+test "late entries that a queued replica ignores hurry nothing" {
+  var server = follower(unlocks_first: true)
+  server.hear(2, :alive, boot: 1)
+  server.hear(1, :raft(2, heartbeat(wakes: 2)))
+  server.hear(1, :raft(4, heartbeat(wakes: 2, term: 2)))
+
+  server.hear(1, :raft(2, entries_with(:unlock, wakes: 1)))  // From before the sleep.
+  server.hear(1, :raft(2, entries_with(:unlock, term: 0)))  // From an older term than its own.
+  server.hear(1, :raft(4, entries_with(:unlock)))  // From an older term than the held message.
+  server.hear(2, :raft(9, entries_with(:unlock)), boot: 0)  // From an earlier boot.
+  expect server.line() == [1, 3, 5, 7, 9, 2, 4]
 }

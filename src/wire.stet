@@ -46,6 +46,10 @@ pub fn Body.is_request(self) -> Bool {
   }
 }
 
+pub fn Body.has_unlock(self) -> Bool {
+  self is :append(append) and append.entries.any(entry => entry.write?.event == :unlock)
+}
+
 // A Raft message from one replica of a group to another.
 pub data Message { term: Term, body: Body }
 
