@@ -50,6 +50,7 @@ data Options {
   servers: Count = 5,     // servers that the groups share
   replicas: Count = 3,    // servers in each group
   wake_limit: Count = 8,  // most wake-ups per server in a 200 ms tick
+  unlocks_first: Bool,    // wake a replica that an unlock has reached ahead of the others
   length: Length = 24h,   // time to simulate, from midnight
   rides: u32?,            // rides in that time (1500 by default)
   crashes: u32?,          // server crashes in that time (6 by default)
@@ -83,7 +84,7 @@ spec fn Options.allows(self, bounds: Bounds) -> Bool {
 
 spec fn Options.sets(self, config: Config, faults: Faults) -> Bool {
   (config.groups, config.servers, config.replicas) == (@scooters, @servers, @replicas)
-    and config.wake_limit == @wake_limit
+    and (config.wake_limit, config.unlocks_first) == (@wake_limit, @unlocks_first)
     and (faults.loss, faults.late, faults.repeat) == (@loss, @late, @repeat)
 }
 
@@ -162,6 +163,7 @@ fn main() -> u8 {
     groups: options.scooters,
     replicas: options.replicas,
     wake_limit: options.wake_limit,
+    unlocks_first: options.unlocks_first,
   }
 
   faults = Faults { loss: options.loss, late: options.late, repeat: options.repeat }

@@ -112,14 +112,15 @@ test "a closed pipe ends the command quietly" with scenarios {
   })
 }
 
-table BadOptions  | arguments: Str   | complaint: Str {
-  no_wake_ups     | "--wake-limit 0" | "must be at least 1"
-  no_scooters     | "--scooters 0"   | "must be at least 1"
-  no_time         | "--length 0s"    | "must be at least 1s"
-  lone_replica    | "--replicas 1"   | "--replicas must be at least 2"
-  too_few_servers | "--servers 2"    | "at most --servers"
-  not_a_percent   | "--loss 101"     | "--loss"
-  negative        | "--crashes -1"   | "--crashes"
+table BadOptions  | arguments: Str         | complaint: Str {
+  no_wake_ups     | "--wake-limit 0"       | "must be at least 1"
+  no_scooters     | "--scooters 0"         | "must be at least 1"
+  no_time         | "--length 0s"          | "must be at least 1s"
+  lone_replica    | "--replicas 1"         | "--replicas must be at least 2"
+  too_few_servers | "--servers 2"          | "at most --servers"
+  not_a_percent   | "--loss 101"           | "--loss"
+  negative        | "--crashes -1"         | "--crashes"
+  flag_with_value | "--unlocks-first=true" | "doesn't take a value"
 }
 
 test "bad options are refused with exit code 2" with scenarios {
@@ -246,4 +247,62 @@ test "a printed day gives the same report, however its lines are reordered" (see
     replayed = run_command("{options} --day day.txt")
     expect replayed.exit_code == 0 and replayed == run_command(drawn)
   })
+}
+
+test "after a crash fills the queues, riders only skip them with --unlocks-first" with scenarios {
+  day_text = """
+    crash 2 00:05:00 00:06:00
+    ride 4996 00:05:06 00:07:00
+    ride 4993 00:05:07 00:07:00
+    ride 4997 00:05:08 00:07:00
+
+    """
+
+  (file_name, arguments) = each(
+    ("full_queues.txt", "--length 350s --no-baseline"),
+    ("full_queues_hurried.txt", "--length 350s --no-baseline --unlocks-first"),
+    ("full_queues_day.txt", "--print-day --unlocks-first"),
+  )
+
+  expect_report(file_name, "--day day.txt --scooters 5000 {arguments}", day_text)
+}
+
+test "unlocks go first in both runs" with scenarios {
+  day_text = "ride 199 00:00:01 00:00:40\nride 150 00:00:03 00:00:10\n"
+  arguments = "--day day.txt --scooters 200 --length 3m --wake-limit 1 --unlocks-first"
+  expect_report("hurried_at_first_start.txt", arguments, day_text)
+}
+
+const slow_hurry = "--day day.txt --servers 3 --length 5m --wake-limit 1 --unlocks-first"
+const no_faults = "--loss 0 --late 0 --repeat 0"
+
+test "unlocks hurry the leaders and followers that their scooters try" with scenarios {
+  day_text = """
+    crash 0 00:03:00 00:10:00
+    ride 299 00:03:05 00:04:00
+    ride 298 00:03:07 00:04:00
+    ride 297 00:03:09 00:04:00
+    ride 296 00:03:11 00:04:00
+    ride 295 00:03:13 00:04:00
+
+    """
+
+  arguments = "{slow_hurry} {no_faults} --scooters 300 --no-baseline"
+  expect_report("hurried_after_a_crash.txt", arguments, day_text)
+}
+
+test "positions and locks still wait their turn" with scenarios {
+  day_text = "ride 99 00:01:30 00:02:10\ncrash 0 00:01:58 00:01:59\ncrash 1 00:01:58 00:01:59\n"
+  expect_report("positions_wait.txt", "{slow_hurry} {no_faults} --scooters 100", day_text)
+}
+
+test "a committed unlock hurries the restarted follower that missed it" with scenarios {
+  day_text = "crash 1 00:01:30 00:02:30\nride 99 00:02:00 00:02:10\n"
+  arguments = "{slow_hurry} {no_faults} --scooters 100 --no-baseline"
+  expect_report("hurried_by_committed_unlock.txt", arguments, day_text)
+}
+
+test "unlocks can go first on a drawn day" with scenarios {
+  arguments = "--length 20m --scooters 400 --rides 40 --crashes 3 --wake-limit 4 --no-baseline"
+  expect_report("hurried_drawn_day.txt", "{arguments} --unlocks-first")
 }
