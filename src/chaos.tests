@@ -158,7 +158,7 @@ table Weather | faults: Faults {
 fn draw_config(groups: Size, edit rng: random.Rng) -> Config {
   servers = 3 + rng.below(3)
   replicas = 2 + rng.below(servers - 1)
-  Config { servers, groups, replicas, wake_limit: 1 + rng.below(2) }
+  Config { servers, groups, replicas, wake_limit: 1 + rng.below(2), unlocks_first: rng.chance(0.5) }
 }
 
 fn World.disturb(edit self, edit rng: random.Rng) {
@@ -166,7 +166,8 @@ fn World.disturb(edit self, edit rng: random.Rng) {
   match rng.below(8) {
     0 => @break_server(id, :crash)
     1 => @break_server(id, :partition)
-    2 | 3 => @fleet.record(rng.below(@cluster.config.groups), :position, @cluster.now)
+    2 => @fleet.record(rng.below(@cluster.config.groups), :position, @cluster.now)
+    3 => @fleet.record(rng.below(@cluster.config.groups), :unlock, @cluster.now)
     else => @mend_server(id)
   }
 }
@@ -183,6 +184,26 @@ test "the rules hold through any faults, and the cluster recovers" (seed: u32, w
   var world = World.new(draw_config(6, edit rng), weather.faults, seed)
   for _ in 0..60 {
     world.disturb(edit rng)
+    world.run(draw_pause(edit rng))
+  }
+
+  world.expect_recovery()
+}
+
+test "the rules hold when a crowd of unlocks skips full queues" (seed: u32, weather: Weather) {
+  set_time_limit(120s)
+  var rng = random.stream(seed, 1)
+  config = Config { ..draw_config(16, edit rng), unlocks_first: true }
+  var world = World.new(config, weather.faults, seed)
+  for _ in 0..8 {
+    restarted = rng.below(config.servers)
+    world.break_server(restarted, :crash)
+    world.run(draw_pause(edit rng))
+    world.mend_server(restarted)
+    for scooter in 0..config.groups {
+      if rng.chance(0.5) { world.fleet.record(scooter, :unlock, world.cluster.now) }
+    }
+
     world.run(draw_pause(edit rng))
   }
 

@@ -42,6 +42,14 @@ awk 'function clock(s) { return sprintf("%02d:%02d:%02d.0", s / 3600, s / 60 % 6
 timeout 10 "$PROGRAM" --day long --length 28h --print-day > loaded
 sort long | cmp - loaded
 
+# When 5,000 riders unlock at once after a crash, hurrying them all still keeps to the limit.
+awk 'BEGIN { print "crash 2 00:05:00 00:06:00"
+  for (s = 0; s < 5000; s++) print "ride", s, "00:05:06 00:05:20" }' > crowd
+"$PROGRAM" --day crowd --scooters 5000 --length 10m --unlocks-first > hurried
+expect_line hurried 'in one tick: 8 \(the limit is 8\)'
+expect_line hurried '^committed +10,000 +10,000$'
+expect_line hurried '^audit of the logs +passed +passed$'
+
 # A report that can't be written ends with exit code 3.
 status=0
 "$PROGRAM" --length 1s > /dev/full 2> complaint || status=$?
