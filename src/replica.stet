@@ -77,6 +77,16 @@ pub spec fn Replica.slept_before(self, from: ServerId, message: Message) -> Bool
     and (message.term, append.wakes) > (@node.term, @leader_wakes)
 }
 
+// Whether this is an append that it isn't awake for, and that isn't late: not from before its
+// sleep, nor from an older term than its own, or than a message that it holds from the same sender.
+pub spec fn Replica.must_wake_for(self, from: ServerId, message: Message) -> Bool {
+  @mode is not :awake
+    and message.body is :append(_)
+    and not @slept_after(from, message)
+    and message.term >= @node.term
+    and not (@held.get(from) is some(waiting) and waiting.term > message.term)
+}
+
 pub spec fn Replica.needs_waking(self) -> Bool { @mode is :unstarted or not @held.is_empty() }
 
 // Whether it has reached that term or a later one, or holds a message that will take it there.
@@ -190,6 +200,11 @@ pub fn Replica.receive(edit self, from: ServerId, message: Message, edit out: Ou
   // A follower sleeps through its leader's appends from before the sleep message, and no others.
   claim if (old self).slept_after(from, message) { not result and identical(self, old self) }
   claim if (old self).slept_before(from, message) { result and @needs_waking() }
+
+  // It takes in just those appends that it must wake for.
+  claim if message.body is :append(_) {
+    (result and @holds(from, message)) == (old self).must_wake_for(from, message)
+  }
 
   if @mode is :awake {
     @node.receive(from, message, edit out)

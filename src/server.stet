@@ -68,6 +68,10 @@ pub type Server {
     @config.unlocks_first or (old @queue.waiting).is_prefix_of(@queue.waiting)
   }
 
+  // If they do, only a group that's hurried passes any other.
+  claim @config.unlocks_first or @queue.hurried.is_empty()
+  claim every pub method except [tick, restart] { @queue.keeps_order_of(old @queue) }
+
   claim every method { @id == old @id and @config == old @config }
   claim every method except [restart] { @boot_count() == (old self).boot_count() }
 
@@ -160,6 +164,18 @@ pub fn Server.submit(edit self, group: GroupId, write: Write) -> Answer {
     @replicas.get(group) is some(replica) and replica.node.log.has_committed(write)
   }
 
+  // It only queues a leader, whatever the write.
+  claim if @queue.has(group) and not (old @queue).has(group) {
+    @replicas.get(group) is some(replica) and replica.node.role is :leader
+  }
+
+  // An unlock hurries its group if that's queued, whatever the answer. Nothing else is hurried.
+  claim every other: GroupId {
+    is_reached = @config.unlocks_first and write.event is :unlock and other == group
+    @queue.hurried.has(other)
+      == ((old @queue.hurried).has(other) or (is_reached and @queue.has(other)))
+  }
+
   edit replica = @replicas.get(group) else panic("a scooter only writes to its own group's servers")
   answer = replica.submit(write, edit @out)
   if answer is :needs_waking {
@@ -184,6 +200,16 @@ spec fn Server.has_cause(self, wake_up: WakeUp, packet: Packet) -> Bool {
     :newer_term => message.term > replica.node.term
     else => false
   }
+}
+
+// Whether the packet has an unlock for that group, among entries that its replica must wake for.
+spec fn Server.must_wake_for_unlock(self, group: GroupId, packet: Packet) -> Bool {
+  packet.payload is :raft(addressed, message)
+    and addressed == group
+    and @replicas.get(group) is some(replica)
+    and replica.must_wake_for(packet.from, message)
+    and message.body is :append(append)
+    and any entry in append.entries { entry.write is some(write) and write.event is :unlock }
 }
 
 pub fn Server.receive(edit self, packet: Packet) {
@@ -267,6 +293,13 @@ pub fn Server.receive(edit self, packet: Packet) {
 
   claim before WakeQueue.add(_, wake_up) { (old self).has_cause(wake_up, packet) }
 
+  // An unlock among a leader's entries hurries its group, unless they're late. Nothing else does.
+  claim every group: GroupId {
+    is_reached =
+      @config.unlocks_first and is_current and (old self).must_wake_for_unlock(group, packet)
+    @queue.hurried.has(group) == ((old @queue.hurried).has(group) or is_reached)
+  }
+
   match @liveness.hear(packet.from, packet.boot) {
     :earlier_boot => return
     :restarted => queue_groups_of(packet.from, @replicas, edit @queue, :leader_restarted, @uptime)
@@ -316,6 +349,16 @@ pub fn Server.tick(edit self) -> List<WakeUp> {
 
   // Nobody jumps the queue.
   claim (old @queue.waiting).is_prefix_of(result + @queue.waiting)
+
+  // A hurried group wakes now, unless hurried ones use up the whole limit. Then it stays hurried.
+  claim every group in old @queue.hurried {
+    @is_awake(group)
+      or (@queue.hurried.has(group)
+        and result.size == @config.wake_limit
+        and every wake_up in result { (old @queue.hurried).has(wake_up.group) })
+  }
+
+  claim every group in @queue.hurried { (old @queue.hurried).has(group) }
 
   // Each sleep message that it sends is true of that group's replica here.
   claim every packet in @out.sleep_packets() {

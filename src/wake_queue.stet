@@ -32,6 +32,25 @@ pub type WakeQueue {
     @groups.has(wake_up.group) and every ahead in 0..at { @waiting[ahead].group != wake_up.group }
   }
 
+  // A hurried group is waiting, and never behind one that isn't hurried.
+  claim every group in @hurried { @groups.has(group) }
+  claim @hurried.size <= @waiting.size
+  claim every at, wake_up in @waiting { @hurried.has(wake_up.group) == (at < @hurried.size) }
+
+// Each group that was waiting `earlier` still is, with the same reason and time of joining. Any
+// that has got ahead of it since is hurried, and then it isn't itself.
+pub spec fn WakeQueue.keeps_order_of(self, earlier: WakeQueue) -> Bool {
+  every was_at, waiter in earlier.waiting {
+    @waiting.has(waiter) and every at, wake_up in @waiting {
+      every ahead in 0..at {
+        if wake_up == waiter and not earlier.waiting[..was_at].has(@waiting[ahead]) {
+          @hurried.has(@waiting[ahead].group) and not @hurried.has(waiter.group)
+        }
+      }
+    }
+  }
+}
+
 pub fn WakeQueue.new() -> WakeQueue { WakeQueue {} }
 
 pub fn WakeQueue.has(self, group: GroupId) -> Bool { @groups.has(group) }
@@ -53,6 +72,11 @@ pub fn WakeQueue.add(edit self, wake_up: WakeUp) {
 // Moves a waiting group ahead of all that aren't hurried. One that's already hurried keeps its
 // place.
 pub fn WakeQueue.hurry(edit self, group: GroupId) {
+  claim @keeps_order_of(old self) and @groups == old @groups
+  claim every other: GroupId {
+    @hurried.has(other) == ((old @hurried).has(other) or (other == group and @has(group)))
+  }
+
   if not @groups.has(group) or @hurried.has(group) { return }
   at = @waiting.find_where(wake_up => wake_up.group == group)
     else panic("every group in the index has a place in the line")
@@ -80,10 +104,25 @@ pub fn WakeQueue.release(edit self, limit: Limit) -> List<WakeUp> {
     }
   }
 
+  // One that the limit holds back is still hurried.
+  claim every group: GroupId {
+    @hurried.has(group) == ((old @hurried).has(group) and @has(group))
+  }
+
   count = min(limit, @waiting.size)
   released = copy @waiting[..count]
   @waiting.remove_range(0, count)
-  for wake_up in released {
+  for at, wake_up in released {
+    invariant @hurried.size == max(old @hurried.size - at, 0)
+    invariant every group: GroupId {
+      @hurried.has(group) == ((old @hurried).has(group) and @groups.has(group))
+    }
+
+    invariant every group: GroupId {
+      @groups.has(group)
+        == ((old @groups).has(group) and every done in released[..at] { done.group != group })
+    }
+
     @groups.swap_remove(wake_up.group)
     @hurried.swap_remove(wake_up.group)
   }
