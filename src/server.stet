@@ -68,7 +68,7 @@ pub type Server {
     @config.unlocks_first or (old @queue.waiting).is_prefix_of(@queue.waiting)
   }
 
-  // If they do, only a group that's hurried passes any other.
+  // No group is hurried unless they do, and only one that's hurried passes any other.
   claim @config.unlocks_first or @queue.hurried.is_empty()
   claim every pub method except [tick, restart] { @queue.keeps_order_of(old @queue) }
 
