@@ -55,3 +55,45 @@ each one alone. README.md is corrected to call these jobs only tested.
 - The network ignores `--loss`.
 - The always-awake run's groups sleep.
 - A file is accepted although an overlap was found in it.
+
+## 2027-01-08, of b380b6f (the same code, where the review above didn't look)
+
+**No bug found.** README.md's account of what's proved wasn't checked again.
+
+### What was tried
+- 8,000 day files with 3 to 25 servers and up to 25 replicas: every server crashing at once, rolling
+  restarts, bare and lost majorities, servers that flap at the edges of the election and suspicion
+  times, and rides that start just as their group falls asleep. Half had late packets, with up to
+  25% late or lost. Both runs passed the audit and committed every write. Liveness signals matched a
+  count made from the file alone. With no lost or late packets, a quiet last minute had only those
+  signals with sleep, and exactly one heartbeat a second for each follower without it.
+- In the half without `--unlocks-first`, each report is byte for byte that of cbacef3, from before
+  the ticket.
+- A whole week, 100 servers, groups of 101 replicas, 300 day-long rides with and without an outage,
+  and a printed day of 100,000 scooters and 500,000 rides, which reads back the same.
+- Many forms of `--length`, odd file names, `..` after a link, repeated options, and output to a
+  full disk, a closed descriptor and a file at its size limit.
+
+### For the owner to decide
+As above, none of these breaks SPEC.md, README.md or NOTES.md.
+
+1. **Should `--unlocks-first` do more for a rider whose own leader crashed?** README.md gives 1.2 s
+   for a rider just after a crash, but about a third of those with a replica on that server wait
+   5.6 to 8.2 s, about as long as an election takes. With `crash 2 00:05:00 00:10:00`,
+   `ride 4992 00:05:10 00:06:00` and `--scooters 5000 --length 7m --loss 0 --late 0`, the unlock takes
+   16.4 s without the option, 6.6 s with it, and 1.2 s always awake. For each of 12 seeds, crashing
+   just one of that group's three servers gave such a wait.
+2. **Should "Groups awake" be counted more often than once a minute?** A regular day can make it
+   quite wrong. Give scooter 0 a ride from second 01 to second 16 of every minute, and use
+   `--scooters 1 --length 1h --loss 0 --late 0`. The hour shows 0.0% awake. From second 40 to second
+   55, it shows 100.0%. By its heartbeats, the group is awake for 75% of both hours.
+3. **Should a group whose servers are all down count as awake?** With all five servers crashed from
+   01:00:00 to 02:00:00, that hour shows a full bar and 100.0% awake, beside 0 messages.
+4. **Should a new rider wait behind an earlier ride's positions?** The ticket says so, but after an
+   outage it can cost far more than the wake queue does. Crash servers 0 and 1 from 00:10:00 to
+   02:00:00, add `ride 0 00:20:00 00:45:00` and `ride 0 02:00:10 02:05:00`, and use
+   `--length 3h --unlocks-first`. The second rider waits 90.2 s, with every server up.
+5. **Is `--unlocks-first` too slow to play with a huge crowd?** Give each of 100,000 scooters the line
+   `ride N 00:00:00 00:10:00`, and use `--scooters 100000 --length 1m`. That takes 13 s without the
+   option and 63 s with it, for a third as many messages. With 200,000 it's 33 s against 218 s, timed
+   beside other runs. No real day has that many unlocks at once.
