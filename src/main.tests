@@ -214,6 +214,20 @@ test "a file with bad lines is refused for the first" with scenarios {
   expect_refusal("--day day.txt", day_text, "line 4: the server must be a number below --servers")
 }
 
+test "a file whose lines end in CR alone is refused, even behind a comment" with scenarios {
+  day_text = "# our day\rride 0 00:00:10 00:01:00\rcrash 1 00:00:20 00:00:40\r"
+  expect_refusal("--day day.txt", day_text, "line 1: a carriage return (CR)")
+}
+
+test "a CR in one comment makes that the first bad line, counting by LF" with scenarios {
+  day_text = "# Friday\r\n"
+    + "ride 2 00:00:05 00:00:50 # fine\r\n"
+    + "ride 0 00:00:10 00:01:00 # first\rride 1 00:00:20 00:00:40\n"
+    + "walk 3 00:00:20 00:00:40\n"
+
+  expect_refusal("--day day.txt", day_text, "line 3: a carriage return (CR)")
+}
+
 test "a file with an overlap is refused for both of its lines" with scenarios {
   day_text = """
     ride 3 00:00:29.8 00:00:40
