@@ -101,3 +101,39 @@ test "a file is read as written, in any order, unless two lines overlap" (
   rng.shuffle(edit lines)
   expect parse(lines.join(""), bounds) == read
 }
+
+table LineEnd | text: Str | has_lone_cr: Bool {
+  lf          | "\n"      | false
+  crlf        | "\r\n"    | false
+  cr          | "\r"      | true
+  cr_crlf     | "\r\r\n"  | true
+}
+
+// A line as its author sees it. One with no kind is blank, apart from any comment.
+data Written { kind: Kind?, has_comment: Bool, end: LineEnd }
+
+test "however lines end, every ride and outage is read, or the first lone CR is named" (
+  lines: List<Written>,
+) {
+  whole_day = Bounds { ..bounds, length: lines.size }
+  var text = "", items = ""
+  for at, line in lines {
+    text.add(" ")  // This keeps a blank line's LF apart from a CR that ends the line before.
+    if line.kind is some(kind) {
+      item = "{kind.name} 0 {times.exact(at)} {times.exact(at + 1)}"
+      text.add(item)
+      items.add("{item}\n")
+    }
+
+    if line.has_comment { text.add("# note") }
+    text.add(line.end.text)
+
+    if lines[..at + 1].find_where(earlier => earlier.end.has_lone_cr) is some(bad) {
+      expect parse(text, whole_day) fails :bad_line(number, problem)
+        and number == bad + 1
+        and "{problem.message}".contains("CR")
+    } else {
+      expect print(parse(text, whole_day)) == items
+    }
+  }
+}
