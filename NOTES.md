@@ -28,7 +28,8 @@
 10. A printed day, replayed with the same seed and remaining options, gives exactly the same report,
     however its lines are reordered. So chance in the servers and the network starts from the seed
     alone, whether the day was drawn or read.
-11. A day's file is played as written, in both runs, or refused whole.
+11. A day's file is played as written, in both runs, or refused whole. No ride or outage is lost to
+    its line ends.
 12. Every rule on sleeping, waking and confirmed writes holds for any accepted file.
 13. A hurried replica never waits behind one that isn't hurried.
 14. A replica that's passed stays queued until it wakes or its server crashes.
@@ -74,8 +75,9 @@ The owner doesn't require proofs of agreement between servers, or of recovery.
 - A server whose crash starts just as another ends restarts in between, but sends nothing.
 - A line of a day's file that starts at or after `--length` can still overlap another, which refuses
   the file.
-- A comment may hold any bytes. Elsewhere, a byte order mark or a CR with no LF after it makes its
-  line bad. A scooter's or server's number may have leading zeros.
+- A comment may hold any bytes but a lone CR. Elsewhere, a byte order mark makes its line bad too. A
+  scooter's or server's number may have leading zeros.
+- A line with a lone CR is refused for that, whatever else is wrong with it.
 - A partition loses the packets that are due during it. One that's sent during it may arrive later.
 - Scooters reach any running server directly, even one that's cut off. Their requests aren't counted
   as messages. Packets between servers are counted when sent, even if they're lost.

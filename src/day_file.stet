@@ -9,6 +9,7 @@ data Item { kind: Kind, span: Span }
 pub data Bounds { length: Size, scooters: Size, servers: Size }
 
 pub table Problem | message: LogLine {
+  lone_cr         | "a carriage return (CR) must have a line feed (LF) right after it"
   wrong_shape     | "expected a kind, a number, a start and an end"
   unknown_kind    | "the kind must be ride, crash or partition"
   no_such_scooter | "the scooter must be a number below --scooters, in digits only"
@@ -53,6 +54,9 @@ pub fn parse(contents: [u8], bounds: Bounds) -> Plan {
   text = contents.replace("\r\n", "\n")
   for index, line in text.split('\n').list() {
     invariant every item in items { bounds.admit(item) }
+
+    // This comes before the comment is dropped, or that could take other lines with it.
+    if line.has('\r') { fail Refusal.bad_line(index + 1, :lone_cr) }
 
     words = line.cut('#').0.split_in(blanks).filter(word => not word.is_empty())
     if words.is_empty() { continue }

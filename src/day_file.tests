@@ -49,7 +49,8 @@ table BadLine    | text: Str                                     | problem: Prob
   high_crash     | "crash 2 09:00:00 09:00:01"                   | :no_such_server
   high_partition | "partition 2 09:00:00 09:00:01"               | :no_such_server
   odd_tenth      | "ride 0 09:00:00.1 09:00:01"                  | :bad_start
-  stray_return   | "ride 0 09:00:00 09:00:01\r\r"                | :bad_end
+  stray_return   | "ride 0 09:00:00 09:00:01\r\r"                | :lone_cr
+  hidden_ride    | "# late\rride 0 09:00:00 09:00:01"            | :lone_cr
   no_length      | "ride 0 09:00:00 09:00:00.0"                  | :ends_too_soon
   backward       | "crash 0 09:00:01 09:00:00"                   | :ends_too_soon
 }
