@@ -320,3 +320,22 @@ test "unlocks can go first on a drawn day" with scenarios {
   arguments = "--length 20m --scooters 400 --rides 40 --crashes 3 --wake-limit 4 --no-baseline"
   expect_report("hurried_drawn_day.txt", "{arguments} --unlocks-first")
 }
+
+// The words of the report's row for an hour such as "01:00".
+fn hour_row(report_text: Str, hour: Str) -> List<Str> {
+  row = report_text.lines().first_where(line => line.starts_with("{hour} "))
+    else panic("the run reaches that hour")
+  row.words().list()
+}
+
+fn crash_all(start: Str, end: Str) -> Text {
+  List.filled_by(5, server => "crash {server} {start} {end}\n").join("")
+}
+
+test "no group is awake while every server is down" with scenarios {
+  with_tool(() => {
+    write_file("day.txt", crash_all("01:00:00", "02:00:00"))
+    result = run_command("--day day.txt --scooters 20 --length 3h --no-baseline")
+    expect hour_row(result.stdout, "01:00")[2] == "0.0%"
+  })
+}
