@@ -1,5 +1,6 @@
 // These tests run the real main on a simulated machine.
 import server/scenarios { CommandResult, run_command, start_command, write_file }
+import ./cluster { Failure }
 
 const golden_files = embed "../test/golden/"
 const small = "--scooters 6 --servers 3 --wake-limit 2"
@@ -337,5 +338,24 @@ test "no group is awake while every server is down" with scenarios {
     write_file("day.txt", crash_all("01:00:00", "02:00:00"))
     result = run_command("--day day.txt --scooters 20 --length 3h --no-baseline")
     expect hour_row(result.stdout, "01:00")[2] == "0.0%"
+  })
+}
+
+// The run is too short for any replica to fall asleep, and some never get their turn to wake.
+test "whichever servers fail, a group is awake if one of its own runs" (failures: [Failure?; 5])
+    with scenarios {
+  var day_text = "", awake = 0
+  for server, failure in failures {
+    if failure is some(kind) { day_text.add("{kind.name} {server} 00:00:00 00:01:00\n") }
+  }
+
+  for group in 0..20 {
+    if any member in group..group + 3 { failures[member % 5] != :crash } { awake += 1 }
+  }
+
+  with_tool(() => {
+    write_file("day.txt", day_text)
+    result = run_command("--day day.txt --scooters 20 --wake-limit 1 --length 2s --no-baseline")
+    expect hour_row(result.stdout, "00:00")[2] == "{100 * awake / 20}.0%"
   })
 }
