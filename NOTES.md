@@ -64,8 +64,9 @@ The owner doesn't require proofs of agreement between servers, or of recovery.
   message.
 - A sleeper that's told its term is over, in answer to an old request, is counted as "news of a
   newer term".
-- "Groups awake" is counted at the end of each minute and of the run. A group is awake unless all
-  its replicas on running servers are asleep, and there's at least one.
+- "Groups awake" is counted at the end of each minute and of the run.
+- A group counts as awake just when a running server has a replica of it that isn't asleep. A
+  cut-off server is running, and a replica that hasn't woken since its server started isn't asleep.
 - A ride writes an unlock, a position every 15 seconds and a lock. Drawn rides last 3 to 25 minutes,
   and peak at 08:00 and 17:00.
 - A drawn outage lasts from 1 second to 10 minutes. Those of different servers may overlap, and a

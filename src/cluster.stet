@@ -106,16 +106,15 @@ pub fn Cluster.replica(self, id: ServerId, group: GroupId) -> read Replica {
   @servers[id].replicas.get(group) else panic("only a group's members have a replica of it")
 }
 
-// A group is asleep if all its replicas on running servers are, and there's at least one.
-pub fn Cluster.is_asleep(self, group: GroupId) -> Bool {
-  running = @config.members(group).filter(id => @is_up[id])
-  not running.is_empty() and running.all(id => @replica(id, group).mode is :asleep)
+// A group is awake if a running server has a replica of it that isn't asleep.
+pub fn Cluster.is_awake(self, group: GroupId) -> Bool {
+  @config.members(group).any(id => @is_up[id] and @replica(id, group).mode is not :asleep)
 }
 
-pub fn Cluster.sleeping_groups(self) -> Size {
+pub fn Cluster.awake_groups(self) -> Size {
   var count: Size = 0
   for group in 0..@config.groups {
-    if @is_asleep(group) { count += 1 }
+    if @is_awake(group) { count += 1 }
   }
 
   count

@@ -14,6 +14,21 @@ fn Cluster.terms(self) -> List<Size> {
   @servers.flat_map(server => server.replicas.map((_, replica) => replica.node.term))
 }
 
+// A group is asleep if all its replicas on running servers are, and there's at least one.
+fn Cluster.is_asleep(self, group: GroupId) -> Bool {
+  running = @config.members(group).filter(id => @is_up[id])
+  not running.is_empty() and running.all(id => @replica(id, group).mode is :asleep)
+}
+
+fn Cluster.sleeping_groups(self) -> Size {
+  var count: Size = 0
+  for group in 0..@config.groups {
+    if @is_asleep(group) { count += 1 }
+  }
+
+  count
+}
+
 const groups = 30
 const settle = 2 * ticks.per_minute
 
@@ -121,17 +136,17 @@ test "groups go back to sleep even if the queue takes longer than the idle time"
   expect cluster.sleeping_groups() == config.groups
 }
 
-test "whether a group is asleep goes by its running replicas, and it needs at least one" {
+test "a group is awake or asleep by its running replicas, and neither if it has none" {
   var cluster = sleeping_cluster(1)
   cluster.begin(:crash, 0)
   cluster.end(:crash, 0)
-  expect not cluster.is_asleep(0)
+  expect not cluster.is_asleep(0) and cluster.is_awake(0)
 
   cluster.begin(:crash, 0)
-  expect cluster.is_asleep(0)
+  expect cluster.is_asleep(0) and not cluster.is_awake(0)
 
   for id in 1..=2 { cluster.begin(:crash, id) }
-  expect not cluster.is_asleep(0) and cluster.is_asleep(1)
+  expect not cluster.is_asleep(0) and not cluster.is_awake(0) and cluster.is_asleep(1)
 }
 
 test "an idle cluster sleeps through repeats of every append that it ever sent" (seed: u32) {

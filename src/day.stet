@@ -10,7 +10,7 @@ import ./ticks
 import ./wire { GroupId }
 
 // An hour of the run, or the part of one that it ends with. Groups are counted once a minute.
-pub data Hour { samples: Int = 0, sleeping: Int = 0, wake_ups: Int = 0, messages: Int = 0 }
+pub data Hour { samples: Int = 0, awake: Int = 0, wake_ups: Int = 0, messages: Int = 0 }
 
 pub data Outcome {
   tally: Tally,
@@ -52,7 +52,7 @@ pub fn play(plan: Plan, config: Config, faults: Faults, take rng: random.Rng) ->
       cluster.tick()
       if cluster.now % ticks.per_minute == 0 or cluster.now == end {
         hour.samples += 1
-        hour.sleeping += cluster.sleeping_groups()
+        hour.awake += cluster.awake_groups()
       }
     }
 

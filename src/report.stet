@@ -34,10 +34,9 @@ fn timeline(hours: [Hour], groups: Int) -> Text {
   var rows: List<List<Text>> = [["Hour", "Groups awake", "", "Wake-ups", "Messages"]]
   for index, hour in hours {
     total = hour.samples * groups
-    awake = total - hour.sleeping
-    bar = "#".repeat((bar_width * awake).ceil_div(total)).pad_end(bar_width, '.')
+    bar = "#".repeat((bar_width * hour.awake).ceil_div(total)).pad_end(bar_width, '.')
     counts = [hour.wake_ups.with_commas(), hour.messages.with_commas()]
-    rows.push(["{index.zero_pad(2)}:00", bar, percent(awake, total), counts[0], counts[1]])
+    rows.push(["{index.zero_pad(2)}:00", bar, percent(hour.awake, total), counts[0], counts[1]])
   }
 
   unicode.format_table(rows, [:left, :left, :right, :right, :right])
