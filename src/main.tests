@@ -359,3 +359,10 @@ test "whichever servers fail, a group is awake if one of its own runs" (failures
     expect hour_row(result.stdout, "00:00")[2] == "{100 * awake / 20}.0%"
   })
 }
+
+test "a group that's asleep as each minute ends still counts for its time awake" with scenarios {
+  rides =
+    List.filled_by(60, minute => "ride 0 00:{minute.zero_pad(2)}:01 00:{minute.zero_pad(2)}:16\n")
+  arguments = "--day day.txt --scooters 1 --length 1h --loss 0 --late 0"
+  expect_report("regular_rides.txt", arguments, rides.join(""))
+}
