@@ -1,3 +1,4 @@
+import ./cluster { Failure }
 import ./plan { Outage, Span }
 
 const config = Config { servers: 3, groups: 4, wake_limit: 2 }
@@ -41,4 +42,77 @@ test "on any network, only sleep is charged for liveness signals" (seed: u32, fa
 
   // With sleep, every pair of servers keeps them up, even if the two share no group.
   expect signals == if drawn.may_sleep { seconds * servers * (servers - 1) } else { 0 }
+}
+
+// One scooter's rides or one server's outages. They may start at midnight, last one tick, follow
+// each other at once or outlast the run.
+fn draw_spans(who: Size, length: Size, edit rng: random.Rng) -> List<Span> {
+  var spans = List<Span>()
+  var end: Size = 0
+  while end < length {
+    start = if rng.chance(0.3) { end } else { end + rng.below(length) }
+    end = start + 1 + rng.below(if rng.chance(0.5) { ticks.per_second } else { 2 * ticks.idle })
+    spans.push(Span { who, start, end })
+  }
+
+  spans
+}
+
+fn draw_plan(drawn: Config, length: Size, edit rng: random.Rng) -> Plan {
+  var rides = List<Span>(), outages = List<Outage>()
+  for scooter in 0..drawn.groups { rides += draw_spans(scooter, length, edit rng) }
+  for failure in Failure.all {
+    for id in 0..drawn.servers {
+      outages += draw_spans(id, length, edit rng).map(span => Outage { failure, span })
+    }
+  }
+
+  Plan.new(length, rides, outages)
+}
+
+// Plays the same day as `play`, but measures nothing, and shows the cluster at the end of each
+// tick.
+fn watch(plan: Plan, drawn: Config, faults: Faults, seed: Int, look: fn(Cluster)) {
+  var cluster = Cluster.new(drawn, faults, random.new(seed)), fleet = Fleet.new(drawn)
+  steps = plan.steps()
+  for now in 0..plan.length {
+    for step in steps.filter(due => due.at == now) {
+      match step.action {
+        :write(scooter, event) => fleet.record(scooter, event, now)
+        :begin(failure, id) => cluster.begin(failure, id)
+        :end(failure, id) => cluster.end(failure, id)
+      }
+    }
+
+    fleet.tick(edit cluster)
+    cluster.tick()
+    look(cluster)
+  }
+}
+
+const some_faults = Faults { loss: 5, late: 5, repeat: 5 }
+
+test "each hour's awake share is the average over all of its ticks" (seed: u32) {
+  set_time_limit(120s)
+  var rng = random.stream(seed, 1)
+  whole_hours = if rng.chance(0.1) { 1 } else { 0 }
+  length = whole_hours * ticks.per_hour + 1 + rng.below(10 * ticks.per_minute)
+  drawn = Config { servers: 4, groups: 4, replicas: 2 + rng.below(3), wake_limit: 1 }
+  plan = draw_plan(drawn, length, edit rng)
+
+  var awake_by_tick = List<Int>()
+  watch(plan, drawn, some_faults, seed, cluster => {
+    var awake = Set<GroupId>()
+    for id, server in cluster.servers {
+      for group, replica in server.replicas {
+        if cluster.is_up[id] and replica.mode is not :asleep { awake.add(group) }
+      }
+    }
+
+    awake_by_tick.push(awake.size)
+  })
+
+  hours = play(plan, drawn, some_faults, random.new(seed)).hours
+  expect hours.map(hour => (hour.awake, hour.samples))
+    == awake_by_tick.chunks(ticks.per_hour).map(counts => (counts.sum(), Int(counts.size)))
 }
