@@ -34,6 +34,7 @@
 13. A hurried replica never waits behind one that isn't hurried.
 14. A replica that's passed stays queued until it wakes or its server crashes.
 15. Without `--unlocks-first`, nothing is hurried, and waking is first come, first served.
+16. The awake share leaves out no tick.
 
 The owner doesn't require proofs of agreement between servers, or of recovery.
 
@@ -64,7 +65,8 @@ The owner doesn't require proofs of agreement between servers, or of recovery.
   message.
 - A sleeper that's told its term is over, in answer to an old request, is counted as "news of a
   newer term".
-- "Groups awake" is counted at the end of each minute and of the run.
+- "Groups awake" and its bar are the average share of groups awake at the end of every tick of that
+  hour, or of the part that was played. The bar is rounded up.
 - A group counts as awake just when a running server has a replica of it that isn't asleep. A
   cut-off server is running, and a replica that hasn't woken since its server started isn't asleep.
 - A ride writes an unlock, a position every 15 seconds and a lock. Drawn rides last 3 to 25 minutes,

@@ -14,6 +14,7 @@ pub type Cluster {
   pub readonly config: Config,
   pub readonly servers: List<Server>,
   pub readonly is_up: List<Bool>,
+  pub readonly awake: Set<GroupId>,  // Finding these afresh in each tick would be too slow.
   pub readonly now: Size = 0,
   pub readonly tally: Tally = Tally.new(),
   pub network: Network,
@@ -21,22 +22,31 @@ pub type Cluster {
   claim @is_up.size == @servers.size and every id, server in @servers { server.id == id }
   claim every server in @servers { server.config == @config }
 
+  // A group is awake just when a running server has a replica of it that isn't asleep.
+  claim every group: GroupId { @awake.has(group) == is_awake(group, @servers, @is_up) }
+
+spec fn is_awake(group: GroupId, servers: [Server], is_up: [Bool]) -> Bool {
+  any id, server in servers { is_up.get(id) == true and server.keeps_awake(group) }
+}
+
 pub fn Cluster.new(config: Config, faults: Faults, take rng: random.Rng) -> Cluster {
   claim result.config == config
 
   var servers = List<Server>()
   for id in 0..config.servers { servers.push(Server.new(id, config, edit rng)) }
-  Cluster {
-    config,
-    servers,
-    is_up: List.filled(config.servers, true),
-    network: Network.new(config.servers, faults, rng),
-  }
+  is_up = List.filled(config.servers, true)
+  all_groups = List.filled_by(config.groups, group => GroupId(group))
+  var awake = Set<GroupId>()
+  recheck(edit awake, all_groups, config, servers, is_up)
+  Cluster { config, servers, is_up, awake, network: Network.new(config.servers, faults, rng) }
 }
 
 pub fn Cluster.begin(edit self, failure: Failure, id: ServerId) {
   match failure {
-    :crash => @is_up[id] = false
+    :crash => {
+      @is_up[id] = false
+      recheck(edit @awake, @servers[id].replicas.keys(), @config, @servers, @is_up)
+    }
     :partition => @network.cut_off(id)
   }
 }
@@ -50,6 +60,7 @@ pub fn Cluster.end(edit self, failure: Failure, id: ServerId) {
     :crash => {
       @is_up[id] = true
       @servers[id].restart()
+      recheck(edit @awake, @servers[id].replicas.keys(), @config, @servers, @is_up)
     }
     :partition => @network.reconnect(id)
   }
@@ -61,6 +72,8 @@ pub fn Cluster.submit(edit self, id: ServerId, group: GroupId, write: Write) -> 
 }
 
 pub fn Cluster.tick(edit self) {
+  claim @now == old @now + 1
+
   // A running server has just one tick, so its limit is also one for each of the cluster's ticks.
   claim every id, server in @servers {
     if @is_up[id] { server.uptime == (old @servers)[id].uptime + 1 }
@@ -81,7 +94,17 @@ pub fn Cluster.tick(edit self) {
     packet.to == server.id and last Network.tick returned arrived and arrived.has(packet)
   }
 
+  // A replica only falls asleep as it sends or gets a sleep message.
+  var may_have_changed = List<GroupId>()
   for packet in @network.tick() {
+    invariant every at, other in @servers {
+      every group: GroupId {
+        other.keeps_awake(group) == (old @servers)[at].keeps_awake(group)
+          or may_have_changed.has(group)
+      }
+    }
+
+    if packet.payload is :sleep(group, _) { may_have_changed.push(group) }
     if @is_up[packet.to] { @servers[packet.to].receive(packet) }
   }
 
@@ -90,15 +113,53 @@ pub fn Cluster.tick(edit self) {
       other.uptime == (old @servers)[at].uptime + Int(at < id and @is_up[at])
     }
 
+    invariant every at, other in @servers {
+      every group: GroupId {
+        other.keeps_awake(group) == (old @servers)[at].keeps_awake(group)
+          or may_have_changed.has(group)
+      }
+    }
+
     if not @is_up[id] { continue }
     uptime = server.uptime
-    @tally.count_wake_ups(server.tick(), uptime)
-    for packet in take server.take_packets() {
+    spec was = server
+    woken = server.tick()
+    spec ticked = server
+    @tally.count_wake_ups(woken, uptime)
+    spec earlier = may_have_changed
+    for at, wake_up in woken {
+      invariant every group in earlier { may_have_changed.has(group) }
+      invariant every done in woken[..at] { may_have_changed.has(done.group) }
+
+      may_have_changed.push(wake_up.group)
+    }
+
+    spec with_woken = may_have_changed
+    packets = server.take_packets()
+    spec sent = packets
+    for at, packet in take packets {
+      invariant every group in with_woken { may_have_changed.has(group) }
+      invariant every done in sent[..at] {
+        if done.payload is :sleep(group, _) { may_have_changed.has(group) }
+      }
+
+      if packet.payload is :sleep(group, _) { may_have_changed.push(group) }
       @tally.count_packet(packet.payload)
       @network.send(packet)
     }
+
+    prove every group in earlier { may_have_changed.has(group) }
+    prove every wake_up in woken { may_have_changed.has(wake_up.group) }
+    prove every group: GroupId {
+      ticked.keeps_awake(group) == was.keeps_awake(group) or may_have_changed.has(group)
+    }
+
+    prove every group: GroupId {
+      server.keeps_awake(group) == was.keeps_awake(group) or may_have_changed.has(group)
+    }
   }
 
+  recheck(edit @awake, may_have_changed, @config, @servers, @is_up)
   @now += 1
 }
 
@@ -106,16 +167,34 @@ pub fn Cluster.replica(self, id: ServerId, group: GroupId) -> read Replica {
   @servers[id].replicas.get(group) else panic("only a group's members have a replica of it")
 }
 
-// A group is awake if a running server has a replica of it that isn't asleep.
-pub fn Cluster.is_awake(self, group: GroupId) -> Bool {
-  @config.members(group).any(id => @is_up[id] and @replica(id, group).mode is not :asleep)
-}
-
-pub fn Cluster.awake_groups(self) -> Size {
-  var count: Size = 0
-  for group in 0..@config.groups {
-    if @is_awake(group) { count += 1 }
+// Brings `awake` up to date for these groups.
+fn recheck(
+  edit awake: Set<GroupId>,
+  groups: [GroupId],
+  config: Config,
+  servers: [Server],
+  is_up: [Bool],
+) {
+  proved require every id, server in servers { server.id == id and server.config == config }
+  claim every group: GroupId {
+    awake.has(group)
+      == if groups.has(group) { is_awake(group, servers, is_up) } else { (old awake).has(group) }
   }
 
-  count
+  for at, group in groups {
+    invariant every other: GroupId {
+      awake.has(other)
+        == if groups[..at].has(other) {
+          is_awake(other, servers, is_up)
+        } else {
+          (old awake).has(other)
+        }
+    }
+
+    if config.members(group).any(id => is_up[id] and servers[id].keeps_awake(group)) {
+      awake.add(group)
+    } else {
+      awake.swap_remove(group)
+    }
+  }
 }

@@ -9,7 +9,7 @@ import ./tally { Tally }
 import ./ticks
 import ./wire { GroupId }
 
-// An hour of the run, or the part of one that it ends with. Groups are counted once a minute.
+// An hour of the run, or the part of one that it ends with. Groups are counted after each tick.
 pub data Hour { samples: Int = 0, awake: Int = 0, wake_ups: Int = 0, messages: Int = 0 }
 
 pub data Outcome {
@@ -38,6 +38,8 @@ pub fn play(plan: Plan, config: Config, faults: Faults, take rng: random.Rng) ->
     messages_before = cluster.tally.total_sent()
     var hour = Hour {}
     for now in cluster.now..end {
+      invariant cluster.now == now
+
       while steps.first() is some(step) and step.at == now {
         match step.action {
           :write(scooter, event) => fleet.record(scooter, event, now)
@@ -50,10 +52,8 @@ pub fn play(plan: Plan, config: Config, faults: Faults, take rng: random.Rng) ->
 
       fleet.tick(edit cluster)
       cluster.tick()
-      if cluster.now % ticks.per_minute == 0 or cluster.now == end {
-        hour.samples += 1
-        hour.awake += cluster.awake_groups()
-      }
+      hour.samples += 1
+      hour.awake += cluster.awake.size
     }
 
     hour.wake_ups = cluster.tally.total_woken() - wake_ups_before

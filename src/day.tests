@@ -19,8 +19,8 @@ test "a plan's writes all commit, and its idle time costs only liveness signals"
   outcome = play(quiet_plan, config, Faults {}, random.new(1))
   expect outcome.latencies.size == 21 and outcome.unconfirmed == 0 and outcome.damaged_log is none
   expect outcome.tally.woken(:own_restart) == 4 and outcome.tally.woken(:write) == 1
-  expect outcome.hours.size == 2 and outcome.hours[0].samples == 60
-  expect outcome.hours[1] == Hour { samples: 10, awake: 0, wake_ups: 0, messages: 600 * 6 }
+  expect outcome.hours.size == 2 and outcome.hours[0].samples == 18_000
+  expect outcome.hours[1] == Hour { samples: 3000, awake: 0, wake_ups: 0, messages: 600 * 6 }
   expect outcome.hours.sum(hour => hour.messages) == outcome.tally.total_sent()
 }
 
@@ -29,7 +29,7 @@ test "without sleep, the same writes commit, and every group keeps up its heartb
   expect outcome.latencies.size == 21 and outcome.tally.sent(:sleep) == 0
 
   // Each second has 2 heartbeats and their 2 answers for each group, and nothing else.
-  expect outcome.hours[1] == Hour { samples: 10, awake: 40, messages: 600 * 4 * 4 }
+  expect outcome.hours[1] == Hour { samples: 3000, awake: 3000 * 4, messages: 600 * 4 * 4 }
 }
 
 test "on any network, only sleep is charged for liveness signals" (seed: u32, faults: Faults) {

@@ -41,6 +41,10 @@ pub type Server {
   claim @liveness.contacts.size == @config.servers and @out.from == @id
   claim every group, replica in @replicas { replica.node.group == group and replica.node.id == @id }
 
+  // It only has replicas of its own groups, and each has another member to send a sleep message to.
+  claim every group, _ in @replicas { group < @config.groups and @config.members(group).has(@id) }
+  claim every _, replica in @replicas { not replica.node.peers.is_empty() }
+
   // No group is left asleep under a suspected leader without being queued.
   claim every other, contact in @liveness.contacts {
     if contact.silent_ticks >= ticks.suspect { has_queued_groups_of(@replicas, @queue, other) }
@@ -114,6 +118,13 @@ spec fn Server.is_awake(self, group: GroupId) -> Bool {
   @replicas.get(group) is some(replica) and replica.mode is :awake
 }
 
+// Whether it has a replica of that group that's awake, or has yet to start.
+pub fn Server.keeps_awake(self, group: GroupId) -> Bool {
+  claim result == (@replicas.has(group) and @replicas[group].mode is :awake | :unstarted)
+
+  @replicas.get(group) is some(replica) and replica.mode is not :asleep
+}
+
 pub fn Server.new(id: ServerId, config: Config, edit rng: random.Rng) -> Server {
   claim result.id == id and result.config == config
 
@@ -156,6 +167,7 @@ pub fn Server.take_packets(edit self) -> List<Packet> {
 
 pub fn Server.submit(edit self, group: GroupId, write: Write) -> Answer {
   claim every any_group: GroupId { @is_awake(any_group) == (old self).is_awake(any_group) }
+  claim every other: GroupId { @keeps_awake(other) == (old self).keeps_awake(other) }
   claim if result is :needs_waking { @queue.has(group) }
   claim before WakeQueue.add(_, wake_up) { wake_up.group == group and wake_up.reason is :write }
 
@@ -217,6 +229,10 @@ pub fn Server.receive(edit self, packet: Packet) {
 
   claim every group: GroupId {
     if @is_awake(group) { (old self).is_awake(group) }
+  }
+
+  claim every group: GroupId {
+    @keeps_awake(group) == (old self).keeps_awake(group) or packet.is_sleep_for(group)
   }
 
   // A Raft message only reaches its own group's replica, just as it came, under its real sender.
@@ -347,6 +363,13 @@ pub fn Server.tick(edit self) -> List<WakeUp> {
   claim every wake_up in result { @is_awake(wake_up.group) }
   claim result.size >= min(old @config.wake_limit, old @queue.waiting.size)
 
+  // A replica that wakes is in the result, and one that falls asleep sends a sleep message.
+  claim every group: GroupId {
+    @keeps_awake(group) == (old self).keeps_awake(group)
+      or any wake_up in result { wake_up.group == group }
+      or any packet in @out.sleep_packets() { packet.is_sleep_for(group) }
+  }
+
   // Nobody jumps the queue.
   claim (old @queue.waiting).is_prefix_of(result + @queue.waiting)
 
@@ -389,7 +412,7 @@ pub fn Server.tick(edit self) -> List<WakeUp> {
   }
 
   @watch_other_servers()
-  for _, edit replica in @replicas { replica.tick(edit @out) }
+  @tick_replicas()
   woken = @wake_next()
   @uptime += 1
   woken
@@ -409,6 +432,13 @@ fn boot_replicas(edit replicas: Map<GroupId, Replica>, reason: Reason) -> WakeQu
 
 fn Server.watch_other_servers(edit self) {
   for other in 0..@config.servers {
+    invariant @out.sleep_packets() == (old @out).sleep_packets()
+    invariant every watched, contact in @liveness.contacts {
+      was = (old @liveness.contacts)[watched]
+      is_missed = watched < other and watched != @id and was.silent_ticks < ticks.suspect
+      contact.boot == was.boot and contact.silent_ticks == was.silent_ticks + Int(is_missed)
+    }
+
     if other == @id { continue }
     if @config.may_sleep and @uptime % ticks.liveness == 0 { @out.send_alive(other) }
     if @liveness.miss(other) {
@@ -438,9 +468,71 @@ fn queue_groups_of(
   }
 }
 
+fn Server.tick_replicas(edit self) {
+  claim every group, was in old @replicas {
+    @replicas.get(group) is some(replica) and replica.remembers_terms_of(was)
+  }
+
+  // None wakes, and one that falls asleep sends a sleep message.
+  claim every group, replica in @replicas {
+    (old @replicas).get(group) is some(was)
+      and (replica.mode == was.mode
+        or (replica.mode is :asleep
+          and any packet in @out.sleep_packets() { packet.is_sleep_for(group) }))
+  }
+
+  claim every packet in @out.sleep_packets() {
+    (old @out).sleep_packets().has(packet)
+      or any _, replica in old @replicas { replica.may_announce(packet.payload) }
+  }
+
+  for _, edit replica in @replicas {
+    invariant every group, other in @replicas {
+      other.mode == (old @replicas)[group].mode
+        or (other.mode is :asleep
+          and any packet in @out.sleep_packets() { packet.is_sleep_for(group) })
+    }
+
+    invariant every packet in @out.sleep_packets() {
+      (old @out).sleep_packets().has(packet)
+        or any _, other in old @replicas { other.may_announce(packet.payload) }
+    }
+
+    spec mode = replica.mode
+    spec sent = @out.sleep_packets()
+    replica.tick(edit @out)
+    prove every packet in sent { @out.sleep_packets().has(packet) }
+    prove replica.mode == mode
+      or (@out.packets.last() is some(packet)
+        and packet.is_sleep_for(replica.node.group)
+        and @out.sleep_packets().has(packet))
+  }
+}
+
 fn Server.wake_next(edit self) -> List<WakeUp> {
+  claim result.size == min(@config.wake_limit, old @queue.waiting.size)
+  claim result + @queue.waiting == old @queue.waiting
+  claim @out.sleep_packets() == (old @out).sleep_packets()
+  claim every wake_up in result { @is_awake(wake_up.group) }
+  claim every group, replica in @replicas {
+    (old @replicas).get(group) is some(was)
+      and replica.remembers_terms_of(was)
+      and (replica.mode == was.mode or any wake_up in result { wake_up.group == group })
+  }
+
+  claim every group in @queue.hurried { (old @queue.hurried).has(group) }
+  claim every group in old @queue.hurried { @is_awake(group) or @queue.hurried.has(group) }
+  claim @queue.hurried.is_empty()
+    or (result.size == @config.wake_limit
+      and every wake_up in result { (old @queue.hurried).has(wake_up.group) })
+
   woken = @queue.release(@config.wake_limit)
   for at, wake_up in woken {
+    invariant @out.sleep_packets() == (old @out).sleep_packets()
+    invariant every group, replica in @replicas {
+      replica.mode == (old @replicas)[group].mode or any done in woken { done.group == group }
+    }
+
     invariant every group, replica in @replicas {
       if replica.needs_waking() { replica.mode is not :awake and (old @queue).has(group) }
     }

@@ -64,6 +64,10 @@ pub type Payload =
 // `boot` counts the sender's restarts, so that even one too quick to be missed gets noticed.
 pub data Packet { from: ServerId, to: ServerId, boot: Size, payload: Payload }
 
+pub spec fn Packet.is_sleep_for(self, group: GroupId) -> Bool {
+  @payload is :sleep(addressed, _) and addressed == group
+}
+
 // The packets that a server has produced, and the network hasn't yet taken.
 pub type Outbox {
   pub readonly from: ServerId,

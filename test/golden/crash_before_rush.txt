@@ -1,7 +1,7 @@
 Simulated 00:10:00 with 12 scooters and 7 rides, on 5 servers with 3 replicas of each log.
 
 Hour   Groups awake                      Wake-ups  Messages
-00:00  ####.....................  15.8%        67    17,857
+00:00  #######..................  24.7%        67    17,857
 
 Outage  Server        At      For
 crash        2  00:01:59  120.2 s

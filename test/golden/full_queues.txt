@@ -1,7 +1,7 @@
 Simulated 00:05:50 with 5,000 scooters and 3 rides, on 5 servers with 3 replicas of each log.
 
 Hour   Groups awake                      Wake-ups  Messages
-00:00  ####.....................  14.9%    17,319   813,250
+00:00  ######...................  23.7%    17,319   813,250
 
 Outage  Server        At     For
 crash        2  00:05:00  60.0 s

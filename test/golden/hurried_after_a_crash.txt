@@ -1,7 +1,7 @@
 Simulated 00:05:00 with 300 scooters and 5 rides, on 3 servers with 3 replicas of each log.
 
 Hour   Groups awake                      Wake-ups  Messages
-00:00  ########.................  28.3%     1,146    79,840
+00:00  ##########...............  36.2%     1,146    79,840
 
 Outage  Server        At      For
 crash        0  00:03:00  420.0 s

@@ -1,7 +1,7 @@
 Simulated 00:03:00 with 200 scooters and 2 rides, on 5 servers with 3 replicas of each log.
 
-Hour   Groups awake                     Wake-ups  Messages
-00:00  #........................  1.3%       617    31,632
+Hour   Groups awake                      Wake-ups  Messages
+00:00  #######..................  27.4%       617    31,632
 
 Wake-up reason             Replicas woken
 a scooter's write                       0

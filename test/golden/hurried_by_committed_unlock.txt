@@ -1,7 +1,7 @@
 Simulated 00:05:00 with 100 scooters and 1 ride, on 3 servers with 3 replicas of each log.
 
 Hour   Groups awake                      Wake-ups  Messages
-00:00  #######..................  26.2%       600    33,506
+00:00  #########................  35.6%       600    33,506
 
 Outage  Server        At     For
 crash        1  00:01:30  60.0 s

@@ -1,7 +1,7 @@
 Simulated 00:20:00 with 400 scooters and 40 rides, on 5 servers with 3 replicas of each log.
 
 Hour   Groups awake                      Wake-ups  Messages
-00:00  ###......................  10.8%     2,998   214,508
+00:00  ###......................  11.4%     2,998   214,508
 
 Outage     Server        At     For
 crash           2  00:00:27   1.0 s

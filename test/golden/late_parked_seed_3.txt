@@ -1,7 +1,7 @@
 Simulated 00:02:00 with 1 scooter and 0 rides, on 3 servers with 3 replicas of each log.
 
-Hour   Groups awake                     Wake-ups  Messages
-00:00  .........................  0.0%         3       858
+Hour   Groups awake                      Wake-ups  Messages
+00:00  ########.................  30.7%         3       858
 
 Wake-up reason             Replicas woken
 a scooter's write                       0

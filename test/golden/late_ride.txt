@@ -1,7 +1,7 @@
 Simulated 01:00:00 with 1 scooter and 1 ride, on 3 servers with 3 replicas of each log.
 
 Hour   Groups awake                      Wake-ups  Messages
-00:00  #########................  33.3%         6    26,819
+00:00  #########................  34.1%         6    26,819
 
 Wake-up reason             Replicas woken
 a scooter's write                       1

@@ -1,7 +1,7 @@
 Simulated 00:05:00 with 2 scooters and 3 rides, on 3 servers with 3 replicas of each log.
 
 Hour   Groups awake                      Wake-ups  Messages
-00:00  #############............  50.0%        14     2,268
+00:00  #################........  66.3%        14     2,268
 
 Outage     Server        At      For
 crash           0  00:01:00   60.0 s

@@ -1,8 +1,8 @@
 Simulated 02:00:00 with 20 scooters and 30 rides, on 5 servers with 3 replicas of each log.
 
 Hour   Groups awake                      Wake-ups  Messages
-00:00  ######...................  22.2%       246   139,204
-01:00  ####.....................  14.4%       239   117,919
+00:00  #######..................  24.3%       246   139,204
+01:00  ####.....................  15.9%       239   117,919
 
 Outage     Server        At      For
 crash           0  00:33:12    2.0 s

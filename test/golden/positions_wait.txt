@@ -1,7 +1,7 @@
 Simulated 00:05:00 with 100 scooters and 1 ride, on 3 servers with 3 replicas of each log.
 
 Hour   Groups awake                      Wake-ups  Messages
-00:00  #####....................  20.0%       602    29,207
+00:00  ########.................  30.4%       602    29,207
 
 Outage  Server        At    For
 crash        0  00:01:58  1.0 s

@@ -1,7 +1,7 @@
 Simulated 00:20:00 with 6 scooters and 2 rides, on 3 servers with 3 replicas of each log.
 
 Hour   Groups awake                      Wake-ups  Messages
-00:00  ################.........  62.5%        41    20,201
+00:00  ################.........  63.3%        41    20,201
 
 Outage     Server        At      For
 crash           1  00:10:06  129.6 s

@@ -1,7 +1,7 @@
 Simulated 00:10:00 with 2 scooters and 0 rides, on 3 servers with 3 replicas of each log.
 
 Hour   Groups awake                     Wake-ups  Messages
-00:00  .........................  0.0%         6     3,872
+00:00  ##.......................  6.1%         6     3,872
 
 Wake-up reason             Replicas woken
 a scooter's write                       0
