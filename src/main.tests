@@ -1,6 +1,7 @@
 // These tests run the real main on a simulated machine.
 import server/scenarios { CommandResult, run_command, start_command, write_file }
 import ./cluster { Failure }
+import ./times
 
 const golden_files = embed "../test/golden/"
 const small = "--scooters 6 --servers 3 --wake-limit 2"
@@ -365,4 +366,20 @@ test "a group that's asleep as each minute ends still counts for its time awake"
     List.filled_by(60, minute => "ride 0 00:{minute.zero_pad(2)}:01 00:{minute.zero_pad(2)}:16\n")
   arguments = "--day day.txt --scooters 1 --length 1h --loss 0 --late 0"
   expect_report("regular_rides.txt", arguments, rides.join(""))
+}
+
+test "a wait that's cut short by the end of the run or by a crash still counts" with scenarios {
+  var day_text = "crash 2 00:05:00 00:20:00\n"
+  for server in [0, 1, 3, 4] { day_text.add("crash {server} 00:07:00 00:20:00\n") }
+
+  // An unlock in every tick keeps the replicas that aren't hurried from waking.
+  for index in 0..2 * ticks.per_minute {
+    scooter = index % 200 / 2 * 5 + 3 + index % 2
+    start = 5 * ticks.per_minute + index
+    day_text.add("ride {scooter} {times.exact(start)} {times.exact(start + 1)}\n")
+  }
+
+  (file_name, length) = each(("queued_until_the_end.txt", "7m"), ("queued_until_a_crash.txt", "8m"))
+  arguments = "--day day.txt --scooters 500 --wake-limit 1 --no-baseline --unlocks-first"
+  expect_report(file_name, "{arguments} --length {length}", day_text)
 }

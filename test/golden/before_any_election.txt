@@ -13,7 +13,7 @@ leader's server restarted               0
 own server restarted                    0
 first start                           400
 total                                 400
-Most by one server in one tick: 8 (the limit is 8). Longest wait in a queue: 1.8 s.
+Most by one server in one tick: 8 (the limit is 8). Longest wait in a queue: 2.0 s.
 
 Messages          With sleep  Always awake
 heartbeats                 0             0
