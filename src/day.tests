@@ -1,5 +1,6 @@
 import ./cluster { Failure }
 import ./plan { Outage, Span }
+import ./wire { ServerId }
 
 const config = Config { servers: 3, groups: 4, wake_limit: 2 }
 
@@ -115,4 +116,39 @@ test "each hour's awake share is the average over all of its ticks" (seed: u32) 
   hours = play(plan, drawn, some_faults, random.new(seed)).hours
   expect hours.map(hour => (hour.awake, hour.samples))
     == awake_by_tick.chunks(ticks.per_hour).map(counts => (counts.sum(), Int(counts.size)))
+}
+
+test "the longest wait is the most ticks that any replica stayed queued, however that ended" (
+  seed: u32,
+) {
+  set_time_limit(120s)
+  var rng = random.stream(seed, 1)
+  length = 1 + rng.below(if rng.chance(0.5) { 10 * ticks.per_second } else { 2 * ticks.per_minute })
+  drawn = Config {
+    servers: 3,
+    groups: 1 + rng.below(40),
+    wake_limit: 1,
+    unlocks_first: rng.chance(0.5),
+  }
+
+  plan = draw_plan(drawn, length, edit rng)
+
+  var waits = Map<(ServerId, GroupId), Int>(), longest = 0
+  watch(plan, drawn, some_faults, seed, cluster => {
+    var still_waiting = Map<(ServerId, GroupId), Int>()
+    for server in cluster.servers {
+      if not cluster.is_up[server.id] { continue }
+      has_just_booted = server.uptime == 1
+      for group, _ in server.replicas {
+        if not server.queue.has(group) { continue }
+        so_far = if has_just_booted { 0 } else { waits.get((server.id, group)) else 0 }
+        still_waiting[(server.id, group)] = so_far + 1
+        longest = max(longest, so_far + 1)
+      }
+    }
+
+    waits = still_waiting
+  })
+
+  expect play(plan, drawn, some_faults, random.new(seed)).tally.longest_queue_wait == longest
 }
