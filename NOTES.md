@@ -34,7 +34,8 @@
 13. A hurried replica never waits behind one that isn't hurried.
 14. A replica that's passed stays queued until it wakes or its server crashes.
 15. Without `--unlocks-first`, nothing is hurried, and waking is first come, first served.
-16. The awake share leaves out no tick.
+16. The awake share leaves out no tick, and the longest wait leaves out no replica that was ever
+    queued.
 
 The owner doesn't require proofs of agreement between servers, or of recovery.
 
@@ -69,6 +70,8 @@ The owner doesn't require proofs of agreement between servers, or of recovery.
   hour, or of the part that was played. The bar is rounded up.
 - A group counts as awake just when a running server has a replica of it that isn't asleep. A
   cut-off server is running, and a replica that hasn't woken since its server started isn't asleep.
+- "Longest wait in a queue" includes a wait that ends without waking, up to the end of the run or to
+  its server's crash. A replica that's queued for all of a 2-second run waited 2.0 s.
 - A ride writes an unlock, a position every 15 seconds and a lock. Drawn rides last 3 to 25 minutes,
   and peak at 08:00 and 17:00.
 - A drawn outage lasts from 1 second to 10 minutes. Those of different servers may overlap, and a

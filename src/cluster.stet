@@ -44,6 +44,7 @@ pub fn Cluster.new(config: Config, faults: Faults, take rng: random.Rng) -> Clus
 pub fn Cluster.begin(edit self, failure: Failure, id: ServerId) {
   match failure {
     :crash => {
+      @count_unfinished_waits(id)
       @is_up[id] = false
       recheck(edit @awake, @servers[id].replicas.keys(), @config, @servers, @is_up)
     }
@@ -161,6 +162,15 @@ pub fn Cluster.tick(edit self) {
 
   recheck(edit @awake, may_have_changed, @config, @servers, @is_up)
   @now += 1
+}
+
+// Ends the run. A server that's down has the queue and the uptime that it crashed with.
+pub fn Cluster.finish(edit self) {
+  for id in 0..@servers.size { @count_unfinished_waits(id) }
+}
+
+fn Cluster.count_unfinished_waits(edit self, id: ServerId) {
+  @tally.count_waits(@servers[id].queue.waiting, @servers[id].uptime)
 }
 
 pub fn Cluster.replica(self, id: ServerId, group: GroupId) -> read Replica {

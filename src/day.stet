@@ -61,6 +61,7 @@ pub fn play(plan: Plan, config: Config, faults: Faults, take rng: random.Rng) ->
     hours.push(hour)
   }
 
+  cluster.finish()
   Outcome {
     tally: cluster.tally,
     hours,

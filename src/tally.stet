@@ -47,8 +47,13 @@ pub fn Tally.count_packet(edit self, payload: Payload) {
 // Takes one server's wake-ups for one tick, and that server's uptime.
 pub fn Tally.count_wake_ups(edit self, woken: [WakeUp], uptime: Size) {
   @most_woken_at_once = max(@most_woken_at_once, woken.size)
-  for wake_up in woken {
-    @woken_by_reason[Int(wake_up.reason)] += 1
+  for wake_up in woken { @woken_by_reason[Int(wake_up.reason)] += 1 }
+  @count_waits(woken, uptime)
+}
+
+// Takes waits that end at that uptime of their server, with or without waking.
+pub fn Tally.count_waits(edit self, ended: [WakeUp], uptime: Size) {
+  for wake_up in ended {
     @longest_queue_wait = max(@longest_queue_wait, uptime - wake_up.queued_at)
   }
 }
