@@ -50,6 +50,26 @@ expect_line hurried 'in one tick: 8 \(the limit is 8\)'
 expect_line hurried '^committed +10,000 +10,000$'
 expect_line hurried '^audit of the logs +passed +passed$'
 
+# Prints the processor time of a run, which depends less on the machine's load than the clock does.
+seconds_to_play() {
+  (
+    "$PROGRAM" --scooters 100000 --no-baseline "$@" > timed
+    times > spent
+  )
+  awk -F '[ms ]+' 'NR == 2 { print 60 * ($1 + $3) + $2 + $4 }' spent
+}
+
+expect_cheap_hurrying() {
+  without=$(seconds_to_play "$@")
+  with=$(seconds_to_play "$@" --unlocks-first)
+  awk "BEGIN { exit !($with <= 2 * $without) }" ||
+    { echo "$* took $with s with --unlocks-first, and $without s without"; exit 1; }
+}
+
+# Hurrying a crowd of 100,000 takes no more than twice as long to play as not hurrying it.
+awk 'BEGIN { for (s = 0; s < 100000; s++) print "ride", s, "00:00:00 00:10:00" }' > huge
+expect_cheap_hurrying --day huge --length 1m
+
 # A report that can't be written ends with exit code 3.
 status=0
 "$PROGRAM" --length 1s > /dev/full 2> complaint || status=$?
