@@ -318,6 +318,12 @@ test "a committed unlock hurries the restarted follower that missed it" with sce
   expect_report("hurried_by_committed_unlock.txt", arguments, day_text)
 }
 
+test "a crowd that's hurried at once wakes in the order that it unlocked" with scenarios {
+  rides = List.filled_by(40, index => "ride {60 + index} 00:00:00 00:10:00\n")
+  arguments = "--day day.txt --scooters 100 --wake-limit 2 --length 2m --no-baseline"
+  expect_report("hurried_crowd.txt", "{arguments} --unlocks-first", rides.join(""))
+}
+
 test "unlocks can go first on a drawn day" with scenarios {
   arguments = "--length 20m --scooters 400 --rides 40 --crashes 3 --wake-limit 4 --no-baseline"
   expect_report("hurried_drawn_day.txt", "{arguments} --unlocks-first")

@@ -52,3 +52,39 @@ test "hurrying queues nothing, and doesn't carry over to a group's next wait" {
   for group in 1..=3 { queue.add(for_write(group)) }
   expect queue.release_groups(9) == [1, 2, 3]
 }
+
+type FewGroups = Int where 0 <= it < 5
+type SmallLimit = Int where 1 <= it <= 3
+type Call = add(FewGroups, Reason) | hurry(FewGroups) | release(SmallLimit)
+
+test "a queue agrees with a plain list" (calls: List<Call>) {
+  var queue = WakeQueue.new(), model = List<WakeUp>(), hurried_count = 0
+  for now, call in calls {
+    match call {
+      :add(group, reason) => {
+        wake_up = WakeUp { group, reason, queued_at: now }
+        queue.add(wake_up)
+        if not model.any(other => other.group == group) { model.push(wake_up) }
+      }
+      :hurry(group) => {
+        queue.hurry(group)
+        if model.find_where(other => other.group == group) is some(at) and at >= hurried_count {
+          moved = model.remove(at)
+          model.insert(hurried_count, moved)
+          hurried_count += 1
+        }
+      }
+      :release(limit) => {
+        expect queue.release(limit) == model.first_items(limit)
+        model.remove_range(0, min(limit, model.size))
+        hurried_count = max(hurried_count - limit, 0)
+      }
+    }
+
+    for group in 0..5 {
+      expect queue.has(group) == model.any(other => other.group == group)
+    }
+  }
+
+  expect queue.release(9) == model
+}
