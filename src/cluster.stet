@@ -170,7 +170,7 @@ pub fn Cluster.finish(edit self) {
 }
 
 fn Cluster.count_unfinished_waits(edit self, id: ServerId) {
-  @tally.count_waits(@servers[id].queue.waiting, @servers[id].uptime)
+  @tally.count_waits(@servers[id].queue.list(), @servers[id].uptime)
 }
 
 pub fn Cluster.replica(self, id: ServerId, group: GroupId) -> read Replica {

@@ -69,7 +69,7 @@ pub type Server {
   // Unless unlocks go first, nobody jumps the queue: outside a tick or a restart, it only grows at
   // the back.
   claim every pub method except [tick, restart] {
-    @config.unlocks_first or (old @queue.waiting).is_prefix_of(@queue.waiting)
+    @config.unlocks_first or (old @queue.waiting()).is_prefix_of(@queue.waiting())
   }
 
   // No group is hurried unless they do, and only one that's hurried passes any other.
@@ -361,7 +361,7 @@ pub fn Server.tick(edit self) -> List<WakeUp> {
   }
 
   claim every wake_up in result { @is_awake(wake_up.group) }
-  claim result.size >= min(old @config.wake_limit, old @queue.waiting.size)
+  claim result.size >= min(old @config.wake_limit, old @queue.waiting().size)
 
   // A replica that wakes is in the result, and one that falls asleep sends a sleep message.
   claim every group: GroupId {
@@ -371,7 +371,7 @@ pub fn Server.tick(edit self) -> List<WakeUp> {
   }
 
   // Nobody jumps the queue.
-  claim (old @queue.waiting).is_prefix_of(result + @queue.waiting)
+  claim (old @queue.waiting()).is_prefix_of(result + @queue.waiting())
 
   // A hurried group wakes now, unless hurried ones use up the whole limit. Then it stays hurried.
   claim every group in old @queue.hurried {
@@ -432,6 +432,7 @@ fn boot_replicas(edit replicas: Map<GroupId, Replica>, reason: Reason) -> WakeQu
 
 fn Server.watch_other_servers(edit self) {
   for other in 0..@config.servers {
+    invariant (old @queue.waiting()).is_prefix_of(@queue.waiting())
     invariant @out.sleep_packets() == (old @out).sleep_packets()
     invariant every watched, contact in @liveness.contacts {
       was = (old @liveness.contacts)[watched]
@@ -455,6 +456,7 @@ fn queue_groups_of(
   now: Size,
 ) {
   claim has_queued_groups_of(replicas, queue, leader)
+  claim (old queue.waiting()).is_prefix_of(queue.waiting())
   claim every group: GroupId {
     if (old queue).has(group) { queue.has(group) }
   }
@@ -464,6 +466,8 @@ fn queue_groups_of(
   }
 
   for group, replica in replicas {
+    invariant (old queue.waiting()).is_prefix_of(queue.waiting())
+
     if replica.sleeps_under(leader) { queue.add(WakeUp { group, reason, queued_at: now }) }
   }
 }
@@ -510,8 +514,8 @@ fn Server.tick_replicas(edit self) {
 }
 
 fn Server.wake_next(edit self) -> List<WakeUp> {
-  claim result.size == min(@config.wake_limit, old @queue.waiting.size)
-  claim result + @queue.waiting == old @queue.waiting
+  claim result.size == min(@config.wake_limit, old @queue.waiting().size)
+  claim result + @queue.waiting() == old @queue.waiting()
   claim @out.sleep_packets() == (old @out).sleep_packets()
   claim every wake_up in result { @is_awake(wake_up.group) }
   claim every group, replica in @replicas {

@@ -206,7 +206,7 @@ test "a write, a message and a restart share one queue, which notes when each jo
   expect server.submit(0, Write { number: 1, event: :unlock }) == :needs_waking
   server.hear(1, :raft(2, heartbeat(wakes: 2)))
   server.hear(2, :alive, boot: 1)
-  expect server.queue.waiting.first_items(3) == [
+  expect server.queue.list().first_items(3) == [
     WakeUp { group: 0, reason: :write, queued_at: now },
     WakeUp { group: 2, reason: :leader_message, queued_at: now },
     WakeUp { group: 1, reason: :leader_restarted, queued_at: now },
@@ -293,7 +293,7 @@ fn entries_with(event: Event, wakes: Size = 2, term: Size = 1) -> Message {
   Message { term, body: :append(Append { after: 0, after_term: 0, entries, committed: 3, wakes }) }
 }
 
-fn Server.line(self) -> List<GroupId> { @queue.waiting.map(wake_up => wake_up.group) }
+fn Server.line(self) -> List<GroupId> { @queue.list().map(wake_up => wake_up.group) }
 
 test "only an unlock hurries, from a scooter or a leader, and only if unlocks go first" {
   unlocks_first = each(true, false)

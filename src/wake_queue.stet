@@ -18,33 +18,65 @@ pub type Limit = Int where it >= 1
 pub data WakeUp { group: GroupId, reason: Reason, queued_at: Size }
 
 pub type WakeQueue {
-  pub readonly waiting: List<WakeUp> = [],
-  groups: Set<GroupId> = Set(),
-  pub readonly hurried: Set<GroupId> = Set(),  // These are at the front of the line.
+  front: Deque<WakeUp> = Deque(),
+  pub readonly hurried: Set<GroupId> = Set(),  // The groups in `front`.
+
+  // A group that's hurried leaves a gap here, so that none of the others has to move.
+  back: Deque<WakeUp?> = Deque(),
+  tickets: Map<GroupId, Size> = Map(),  // The groups in `back`, numbered as they joined it.
+  first_ticket: Size = 0,               // The number of the first place in `back`.
 }
-  // `groups` is an index, and every group in it really has a place in the line.
-  claim every group in @groups {
-    any wake_up in @waiting { wake_up.group == group }
+  // `hurried` is an index of the front, where no group is twice.
+  claim every group in @hurried {
+    any wake_up in @front.items() { wake_up.group == group }
   }
 
-  // Every group in the line is in the index, and none is in the line twice.
-  claim every at, wake_up in @waiting {
-    @groups.has(wake_up.group) and every ahead in 0..at { @waiting[ahead].group != wake_up.group }
+  claim every at, wake_up in @front.items() {
+    @hurried.has(wake_up.group)
+      and every ahead in 0..at { @front.items()[ahead].group != wake_up.group }
   }
 
-  // A hurried group is waiting, and never behind one that isn't hurried.
-  claim every group in @hurried { @groups.has(group) }
-  claim @hurried.size <= @waiting.size
-  claim every at, wake_up in @waiting { @hurried.has(wake_up.group) == (at < @hurried.size) }
+  // Each group at the back has the ticket for its place, and no other group has one.
+  claim every group, ticket in @tickets {
+    0 <= ticket - @first_ticket < @back.size
+      and @back.items()[ticket - @first_ticket]?.group == group
+      and not @hurried.has(group)
+  }
+
+  claim every at, place in @back.items() {
+    if place is some(wake_up) {
+      @tickets.get(wake_up.group) is some(ticket) and ticket == @first_ticket + at
+    }
+  }
+
+  // So every group that's said to be waiting really has a place in the line.
+  claim every group: GroupId {
+    if @has(group) {
+      any wake_up in @waiting() { wake_up.group == group }
+    }
+  }
+
+  // Every group in the line is said to be waiting, and none is in the line twice.
+  claim every at, wake_up in @waiting() {
+    @has(wake_up.group) and every ahead in 0..at { @waiting()[ahead].group != wake_up.group }
+  }
+
+  // A hurried group is never behind one that isn't hurried.
+  claim every at, wake_up in @waiting() { @hurried.has(wake_up.group) == (at < @front.size) }
+
+// The whole line, in the order that it will wake.
+pub spec fn WakeQueue.waiting(self) -> [WakeUp] { @front.items() + without_gaps(@back.items()) }
+
+spec fn without_gaps(places: [WakeUp?]) -> [WakeUp] { places.filter_map(place => place) }
 
 // Each group that was waiting `earlier` still is, with the same reason and time of joining. Any
 // that has got ahead of it since is hurried, and then it isn't itself.
 pub spec fn WakeQueue.keeps_order_of(self, earlier: WakeQueue) -> Bool {
-  every was_at, waiter in earlier.waiting {
-    @waiting.has(waiter) and every at, wake_up in @waiting {
+  every was_at, waiter in earlier.waiting() {
+    @waiting().has(waiter) and every at, wake_up in @waiting() {
       every ahead in 0..at {
-        if wake_up == waiter and not earlier.waiting[..was_at].has(@waiting[ahead]) {
-          @hurried.has(@waiting[ahead].group) and not @hurried.has(waiter.group)
+        if wake_up == waiter and not earlier.waiting()[..was_at].has(@waiting()[ahead]) {
+          @hurried.has(@waiting()[ahead].group) and not @hurried.has(waiter.group)
         }
       }
     }
@@ -53,7 +85,13 @@ pub spec fn WakeQueue.keeps_order_of(self, earlier: WakeQueue) -> Bool {
 
 pub fn WakeQueue.new() -> WakeQueue { WakeQueue {} }
 
-pub fn WakeQueue.has(self, group: GroupId) -> Bool { @groups.has(group) }
+pub fn WakeQueue.has(self, group: GroupId) -> Bool { @tickets.has(group) or @hurried.has(group) }
+
+pub fn WakeQueue.list(self) -> List<WakeUp> {
+  claim result == @waiting()
+
+  @front.map(wake_up => wake_up) + @back.filter_map(place => place)
+}
 
 // A group that's already waiting keeps its place and its first reason.
 pub fn WakeQueue.add(edit self, wake_up: WakeUp) {
@@ -61,34 +99,82 @@ pub fn WakeQueue.add(edit self, wake_up: WakeUp) {
     @has(group) == ((old self).has(group) or group == wake_up.group)
   }
 
-  claim @waiting
-    == if (old self).has(wake_up.group) { old @waiting } else { old @waiting + [wake_up] }
+  claim @waiting()
+    == if (old self).has(wake_up.group) { old @waiting() } else { old @waiting() + [wake_up] }
 
-  if @groups.has(wake_up.group) { return }
-  @groups.add(wake_up.group)
-  @waiting.push(wake_up)
+  if @has(wake_up.group) { return }
+  @tickets[wake_up.group] = @first_ticket + @back.size
+  @back.push_back(wake_up)
 }
 
 // Moves a waiting group ahead of all that aren't hurried. One that's already hurried keeps its
 // place.
 pub fn WakeQueue.hurry(edit self, group: GroupId) {
-  claim @keeps_order_of(old self) and @groups == old @groups
+  claim @keeps_order_of(old self)
+  claim every other: GroupId { @has(other) == (old self).has(other) }
   claim every other: GroupId {
     @hurried.has(other) == ((old @hurried).has(other) or (other == group and @has(group)))
   }
 
-  if not @groups.has(group) or @hurried.has(group) { return }
-  at = @waiting.find_where(wake_up => wake_up.group == group)
-    else panic("every group in the index has a place in the line")
-  moved = @waiting.remove(at)
-  @waiting.insert(@hurried.size, moved)
+  ticket = @tickets.swap_remove(group) else return
+  at = ticket - @first_ticket
+  moved = @back[at] else panic("a ticket's place isn't a gap")
+  spec front = @front.items()
+  spec back = @back.items()
+  spec passed = without_gaps(back[..at])
+  spec behind = without_gaps(back[at + 1..])
+  proof gaps_split(back, at)
+  @back.set(at, none)
+  @front.push_back(moved)
   @hurried.add(group)
+  proof gaps_split(@back.items(), at)
+  prove (old self).waiting() == front + passed + [moved] + behind
+  prove @front.items() + without_gaps(@back.items()) == front + [moved] + passed + behind
+  proof moving_up(
+    (old self).waiting(),
+    @front.items() + without_gaps(@back.items()),
+    front,
+    passed,
+    moved,
+    behind,
+  )
+}
+
+proof fn gaps_split(places: [WakeUp?], at: Int) {
+  require 0 <= at < places.size
+  claim without_gaps(places)
+    == without_gaps(places[..at]) + without_gaps([places[at]]) + without_gaps(places[at + 1..])
+
+  prove places == places[..at] + [places[at]] + places[at + 1..]
+}
+
+proof fn moving_up(
+  was: [WakeUp],
+  line: [WakeUp],
+  front: [WakeUp],
+  passed: [WakeUp],
+  moved: WakeUp,
+  behind: [WakeUp],
+) {
+  require was == front + passed + [moved] + behind, line == front + [moved] + passed + behind
+  claim line.size == was.size and every at, wake_up in line {
+    wake_up
+      == was[
+        if at < front.size or at > front.size + passed.size {
+          at
+        } else if at == front.size {
+          at + passed.size
+        } else {
+          at - 1
+        }
+      ]
+  }
 }
 
 // Removes and returns the groups at the front of the line.
 pub fn WakeQueue.release(edit self, limit: Limit) -> List<WakeUp> {
-  claim result.size == min(limit, old @waiting.size)
-  claim result + @waiting == old @waiting
+  claim result.size == min(limit, old @waiting().size)
+  claim result + @waiting() == old @waiting()
 
   // No group drops out without being released.
   claim every group: GroupId {
@@ -109,23 +195,39 @@ pub fn WakeQueue.release(edit self, limit: Limit) -> List<WakeUp> {
     @hurried.has(group) == ((old @hurried).has(group) and @has(group))
   }
 
-  count = min(limit, @waiting.size)
-  released = copy @waiting[..count]
-  @waiting.remove_range(0, count)
-  for at, wake_up in released {
-    invariant @hurried.size == max(old @hurried.size - at, 0)
-    invariant every group: GroupId {
-      @hurried.has(group) == ((old @hurried).has(group) and @groups.has(group))
-    }
-
-    invariant every group: GroupId {
-      @groups.has(group)
-        == ((old @groups).has(group) and every done in released[..at] { done.group != group })
-    }
-
-    @groups.swap_remove(wake_up.group)
-    @hurried.swap_remove(wake_up.group)
+  var released = List<WakeUp>()
+  while released.size < limit {
+    wake_up = @pop() else break
+    released.push(wake_up)
   }
 
   released
+}
+
+fn WakeQueue.pop(edit self) -> WakeUp? {
+  claim match result {
+    some(first) => [first] + @waiting() == old @waiting()
+    none => @waiting().is_empty() and (old self).waiting().is_empty()
+  }
+
+  claim every group: GroupId {
+    is_left = result?.group != group
+    @has(group) == (is_left and (old self).has(group))
+      and @hurried.has(group) == (is_left and (old @hurried).has(group))
+  }
+
+  if @front.pop_front() is some(wake_up) {
+    @hurried.swap_remove(wake_up.group)
+    return wake_up
+  }
+
+  while @back.pop_front() is some(place) {
+    @first_ticket += 1
+    if place is some(wake_up) {
+      @tickets.swap_remove(wake_up.group)
+      return wake_up
+    }
+  }
+
+  none
 }
