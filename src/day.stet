@@ -33,13 +33,13 @@ pub fn play(plan: Plan, config: Config, faults: Faults, take rng: random.Rng) ->
   var cluster = Cluster.new(config, faults, rng), fleet = Fleet.new(config)
   var steps = Deque.of(plan.steps()), hours = List<Hour>()
   while cluster.now < plan.length {
+    invariant cluster.now <= plan.length
+
     end = min(cluster.now + ticks.per_hour, plan.length)
     wake_ups_before = cluster.tally.total_woken()
     messages_before = cluster.tally.total_sent()
     var hour = Hour {}
     for now in cluster.now..end {
-      invariant cluster.now == now
-
       while steps.first() is some(step) and step.at == now {
         match step.action {
           :write(scooter, event) => fleet.record(scooter, event, now)

@@ -144,8 +144,6 @@ proof fn gaps_split(places: [WakeUp?], at: Int) {
   require 0 <= at < places.size
   claim without_gaps(places)
     == without_gaps(places[..at]) + without_gaps([places[at]]) + without_gaps(places[at + 1..])
-
-  prove places == places[..at] + [places[at]] + places[at + 1..]
 }
 
 proof fn moving_up(
