@@ -4,7 +4,8 @@ import ./network { Faults, Network }
 import ./replica { Answer, Replica }
 import ./server { Config, Server }
 import ./tally { Tally }
-import ./wire { GroupId, ServerId, Write }
+import ./wake_queue { WakeUp }
+import ./wire { GroupId, Packet, ServerId, Write }
 
 pub type Failure =
   | crash      // The server stops, and later restarts from its disk.
@@ -125,38 +126,18 @@ pub fn Cluster.tick(edit self) {
     uptime = server.uptime
     spec was = server
     woken = server.tick()
-    spec ticked = server
-    @tally.count_wake_ups(woken, uptime)
-    spec earlier = may_have_changed
-    for at, wake_up in woken {
-      invariant every group in earlier { may_have_changed.has(group) }
-      invariant every done in woken[..at] { may_have_changed.has(done.group) }
-
-      may_have_changed.push(wake_up.group)
-    }
-
-    spec with_woken = may_have_changed
     packets = server.take_packets()
-    spec sent = packets
-    for at, packet in take packets {
-      invariant every group in with_woken { may_have_changed.has(group) }
-      invariant every done in sent[..at] {
-        if done.payload is :sleep(group, _) { may_have_changed.has(group) }
-      }
+    note_changes(edit may_have_changed, woken, packets)
 
-      if packet.payload is :sleep(group, _) { may_have_changed.push(group) }
-      @tally.count_packet(packet.payload)
-      @network.send(packet)
-    }
-
-    prove every group in earlier { may_have_changed.has(group) }
-    prove every wake_up in woken { may_have_changed.has(wake_up.group) }
-    prove every group: GroupId {
-      ticked.keeps_awake(group) == was.keeps_awake(group) or may_have_changed.has(group)
-    }
-
+    // The proof is much slower without this step.
     prove every group: GroupId {
       server.keeps_awake(group) == was.keeps_awake(group) or may_have_changed.has(group)
+    }
+
+    @tally.count_wake_ups(woken, uptime)
+    for packet in take packets {
+      @tally.count_packet(packet.payload)
+      @network.send(packet)
     }
   }
 
@@ -175,6 +156,20 @@ fn Cluster.count_unfinished_waits(edit self, id: ServerId) {
 
 pub fn Cluster.replica(self, id: ServerId, group: GroupId) -> read Replica {
   @servers[id].replicas.get(group) else panic("only a group's members have a replica of it")
+}
+
+// Adds the groups that a server has just woken, or sent sleep messages for.
+fn note_changes(edit groups: List<GroupId>, woken: [WakeUp], sent: [Packet]) {
+  claim every group in old groups { groups.has(group) }
+  claim every wake_up in woken { groups.has(wake_up.group) }
+  claim every packet in sent {
+    if packet.payload is :sleep(group, _) { groups.has(group) }
+  }
+
+  for wake_up in woken { groups.push(wake_up.group) }
+  for packet in sent {
+    if packet.payload is :sleep(group, _) { groups.push(group) }
+  }
 }
 
 // Brings `awake` up to date for these groups.

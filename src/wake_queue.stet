@@ -128,16 +128,7 @@ pub fn WakeQueue.hurry(edit self, group: GroupId) {
   @front.push_back(moved)
   @hurried.add(group)
   proof gaps_split(@back.items(), at)
-  prove (old self).waiting() == front + passed + [moved] + behind
-  prove @front.items() + without_gaps(@back.items()) == front + [moved] + passed + behind
-  proof moving_up(
-    (old self).waiting(),
-    @front.items() + without_gaps(@back.items()),
-    front,
-    passed,
-    moved,
-    behind,
-  )
+  proof moving_up(front, passed, moved, behind)
 }
 
 proof fn gaps_split(places: [WakeUp?], at: Int) {
@@ -146,26 +137,12 @@ proof fn gaps_split(places: [WakeUp?], at: Int) {
     == without_gaps(places[..at]) + without_gaps([places[at]]) + without_gaps(places[at + 1..])
 }
 
-proof fn moving_up(
-  was: [WakeUp],
-  line: [WakeUp],
-  front: [WakeUp],
-  passed: [WakeUp],
-  moved: WakeUp,
-  behind: [WakeUp],
-) {
-  require was == front + passed + [moved] + behind, line == front + [moved] + passed + behind
-  claim line.size == was.size and every at, wake_up in line {
-    wake_up
-      == was[
-        if at < front.size or at > front.size + passed.size {
-          at
-        } else if at == front.size {
-          at + passed.size
-        } else {
-          at - 1
-        }
-      ]
+// Says which place each group came from, when one has moved ahead of those in `passed`.
+proof fn moving_up(front: [WakeUp], passed: [WakeUp], moved: WakeUp, behind: [WakeUp]) {
+  claim every at, wake_up in front + [moved] + passed + behind {
+    moved_from = front.size + passed.size
+    was_at = if at == front.size { moved_from } else { at - Int(front.size < at <= moved_from) }
+    wake_up == (front + passed + [moved] + behind)[was_at]
   }
 }
 
