@@ -1,10 +1,7 @@
 # Notes
 
 ## Open questions about the spec
-- May hurried replicas exceed `--wake-limit`? The ticket for `--unlocks-first` says that one "wakes
-  in that same tick, however long the queue is", but SPEC.md says that wake-ups per tick never
-  exceed the limit. They clash when a server has more hurried replicas than its limit. The limit
-  (rule 4) is kept: the rest stay at the front, in order, and wake in the next ticks.
+None.
 
 ## Rules that must always hold
 1. A group never sleeps with an uncommitted entry, and its leader only puts it to sleep once every
@@ -55,7 +52,8 @@ The owner doesn't require proofs of agreement between servers, or of recovery.
 - With `--unlocks-first`, in both runs, an unlock hurries a replica that it finds queued or puts in
   the queue. Nothing else hurries one, and hurrying queues nothing.
 - Hurried replicas wake first, in the order that their unlocks first reached the server, and so in
-  the same tick if the limit allows. Those that they pass keep their order.
+  the same tick if the limit allows. Any beyond it stay at the front, in order, even though that can
+  delay a crowd's first riders. Those that they pass keep their order.
 - An unlock reaches a replica from its scooter, at any server that it tries, or among a leader's log
   entries. Either way it hurries even if it's already committed. One that's behind an earlier write
   of its scooter isn't sent yet.

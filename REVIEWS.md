@@ -1,5 +1,8 @@
 # Reviews
 
+The owner has settled all the questions in the reviews of 61196e4 and b380b6f. README.md and NOTES.md
+say what holds now.
+
 ## 2027-01-08, of 61196e4 (after `--unlocks-first`)
 
 **No bug found.**
