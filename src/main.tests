@@ -6,10 +6,13 @@ import ./times
 const golden_files = embed "../test/golden/"
 const small = "--scooters 6 --servers 3 --wake-limit 2"
 const no_outages = "--crashes 0 --partitions 0"
+const no_faults = "--loss 0 --late 0 --repeat 0"
+const slow_hurry = "--day day.txt --servers 3 --length 5m --wake-limit 1 --unlocks-first"
 
 fn with_tool(scene: fn()) { scenarios.run(main, autostart: false, scene) }
 
-fn expect_report(file_name: Str, arguments: Str, day_text: Str = "") {
+// Expects a report or a printed day that's just like that file in test/golden.
+fn expect_golden(file_name: Str, arguments: Str, day_text: Str = "") {
   (_, expected) = golden_files.first_where(((name, _)) => name == file_name)
     else panic("the report is in test/golden")
   with_tool(() => {
@@ -18,70 +21,27 @@ fn expect_report(file_name: Str, arguments: Str, day_text: Str = "") {
   })
 }
 
-test "the report of a short day" with scenarios {
-  expect_report("short_day.txt", "{small} --length 20m --rides 2 --crashes 2 --partitions 1")
-}
-
-test "liveness signals are only charged to the run with sleep" with scenarios {
-  (file_name, arguments) = each(
-    ("before_any_election.txt", "--length 2s"),
-    ("dead_network.txt", "--length 1m --scooters 1 --servers 3 --loss 100"),
-    (
-      "two_parked_scooters.txt",
-      "--length 10m --scooters 2 --servers 3 --loss 0 --late 0 --repeat 0 --seed 8",
-    ),
-  )
-
-  expect_report(file_name, "{arguments} --rides 0 {no_outages}")
-}
-
-test "late heartbeats don't wake a parked scooter's group, and a ride still does" with scenarios {
-  (file_name, arguments) = each(
-    ("late_parked_seed_3.txt", "--length 2m --rides 0 --late 3 --seed 3"),
-    ("late_parked_seed_7.txt", "--length 2m --rides 0 --late 3 --seed 7"),
-    ("late_ride.txt", "--length 1h --rides 1 --late 2 --seed 7"),
-  )
-
-  one_group = "--scooters 1 --servers 3 --loss 0 --repeat 0 --no-baseline"
-  expect_report(file_name, "{arguments} {one_group} {no_outages}")
-}
-
-test "the report of a day with outages, and no late packets" with scenarios {
-  arguments = "--length 2h --scooters 20 --rides 30 --loss 5 --late 0 --no-baseline"
-  expect_report("nothing_late.txt", arguments)
-}
-
-test "a seed's day can be printed" with scenarios {
-  arguments = "--length 2h --scooters 20 --rides 4 --crashes 2 --partitions 1 --print-day"
-  expect_report("drawn_day.txt", arguments)
-}
-
-test "without the baseline, no savings are claimed" with scenarios {
+// Expects the same complaint whether the day is to be played or printed.
+fn expect_refusal(arguments: Str, day_text: Str, complaint: Str) {
   with_tool(() => {
-    result = run_command("{small} --length 2m --no-baseline")
-    expect result.exit_code == 0 and result.stdout.contains("With sleep")
-    expect not result.stdout.contains("Always awake") and not result.stdout.contains("saved")
+    write_file("day.txt", day_text)
+    result = run_command("--length 1m {arguments} {each("", "--print-day")}")
+    expect result.exit_code == 2 and result.stdout == "" and result.stderr.contains(complaint)
   })
 }
 
-test "on a dead network, the writes are reported as waiting" with scenarios {
-  with_tool(() => {
-    result = run_command("{small} --length 10s --rides 1 --loss 100 --no-baseline")
-    expect result.exit_code == 0
-    lines = result.stdout.lines().map(line => line.words().list().join(" "))
-    expect lines.has("committed 0") and lines.has("waiting at the end 1")
-    expect lines.has("median time -")
-  })
+// The words of the report's row for an hour such as "01:00".
+fn hour_row(report_text: Str, hour: Str) -> List<Str> {
+  row = report_text.lines().first_where(line => line.starts_with("{hour} "))
+    else panic("the run reaches that hour")
+  row.words().list()
 }
 
-test "if every server is down for the whole run, the savings have no share" with scenarios {
-  with_tool(() => {
-    result = run_command("{small} --length 1s --crashes 200")
-    expect result.exit_code == 0
-    expect result.stdout.lines().first_where(line => line.starts_with("Sleep"))
-      == "Sleep saved 0 messages."
-  })
+fn crash_all(start: Str, end: Str) -> Text {
+  List.filled_by(5, server => "crash {server} {start} {end}\n").join("")
 }
+
+// Options and exit codes
 
 table OneFault | arguments: Str                  | faults: Faults {
   loss         | "--loss 30 --late 0 --repeat 0" | Faults { loss: 30 }
@@ -106,14 +66,6 @@ test "the report is of the day that the options describe" with scenarios {
   })
 }
 
-test "a closed pipe ends the command quietly" with scenarios {
-  with_tool(() => {
-    tool = start_command("{small} --length 1s", has_piped_output: true)
-    tool.close_output()
-    expect tool.wait_for_exit(1s) == 141 and tool.stderr() == ""
-  })
-}
-
 table BadOptions  | arguments: Str         | complaint: Str {
   no_wake_ups     | "--wake-limit 0"       | "must be at least 1"
   no_scooters     | "--scooters 0"         | "must be at least 1"
@@ -133,6 +85,80 @@ test "bad options are refused with exit code 2" with scenarios {
   })
 }
 
+test "--day can't be given with a count to draw, whatever its value" with scenarios {
+  option = each("--rides", "--crashes", "--partitions")
+  expect_refusal("--day day.txt {option} {each(0, 2, 6, 1500)}", "", "--day can't be given with")
+}
+
+test "a closed pipe ends the command quietly" with scenarios {
+  with_tool(() => {
+    tool = start_command("{small} --length 1s", has_piped_output: true)
+    tool.close_output()
+    expect tool.wait_for_exit(1s) == 141 and tool.stderr() == ""
+  })
+}
+
+// Drawn days, and the messages that sleep saves
+
+test "the report of a short day" with scenarios {
+  expect_golden("short_day.txt", "{small} --length 20m --rides 2 --crashes 2 --partitions 1")
+}
+
+test "the report of a day with outages, and no late packets" with scenarios {
+  arguments = "--length 2h --scooters 20 --rides 30 --loss 5 --late 0 --no-baseline"
+  expect_golden("nothing_late.txt", arguments)
+}
+
+test "late heartbeats don't wake a parked scooter's group, and a ride still does" with scenarios {
+  (file_name, arguments) = each(
+    ("late_parked_seed_3.txt", "--length 2m --rides 0 --late 3 --seed 3"),
+    ("late_parked_seed_7.txt", "--length 2m --rides 0 --late 3 --seed 7"),
+    ("late_ride.txt", "--length 1h --rides 1 --late 2 --seed 7"),
+  )
+
+  one_group = "--scooters 1 --servers 3 --loss 0 --repeat 0 --no-baseline"
+  expect_golden(file_name, "{arguments} {one_group} {no_outages}")
+}
+
+test "on a dead network, the writes are reported as waiting" with scenarios {
+  with_tool(() => {
+    result = run_command("{small} --length 10s --rides 1 --loss 100 --no-baseline")
+    expect result.exit_code == 0
+    lines = result.stdout.lines().map(line => line.words().list().join(" "))
+    expect lines.has("committed 0") and lines.has("waiting at the end 1")
+    expect lines.has("median time -")
+  })
+}
+
+test "liveness signals are only charged to the run with sleep" with scenarios {
+  (file_name, arguments) = each(
+    ("before_any_election.txt", "--length 2s"),
+    ("dead_network.txt", "--length 1m --scooters 1 --servers 3 --loss 100"),
+    ("two_parked_scooters.txt", "--length 10m --scooters 2 --servers 3 {no_faults} --seed 8"),
+  )
+
+  expect_golden(file_name, "{arguments} --rides 0 {no_outages}")
+}
+
+test "without the baseline, no savings are claimed" with scenarios {
+  with_tool(() => {
+    result = run_command("{small} --length 2m --no-baseline")
+    expect result.exit_code == 0 and result.stdout.contains("With sleep")
+    expect not result.stdout.contains("Always awake") and not result.stdout.contains("saved")
+  })
+}
+
+test "if every server is down for the whole run, the savings have no share" with scenarios {
+  with_tool(() => {
+    result = run_command("{small} --length 1s --crashes 200")
+    expect result.exit_code == 0
+    expect result.stdout.lines().first_where(line => line.starts_with("Sleep"))
+      == "Sleep saved 0 messages."
+  })
+}
+
+// Playing a file's day
+
 test "a file's day is played in both runs" with scenarios {
   day_text = """
     # Server 2 dies just before the rush.
@@ -149,7 +175,7 @@ test "a file's day is played in both runs" with scenarios {
     """
 
   arguments = "--day day.txt --length 10m --scooters 12 --wake-limit 1"
-  expect_report("crash_before_rush.txt", arguments, day_text)
+  expect_golden("crash_before_rush.txt", arguments, day_text)
 }
 
 test "a file's outages may touch or overlap, and its ride may outlast the run" with scenarios {
@@ -164,8 +190,8 @@ test "a file's outages may touch or overlap, and its ride may outlast the run" w
 
     """
 
-  arguments = "--day day.txt --length 5m --scooters 2 --servers 3 --loss 0 --late 0 --repeat 0"
-  expect_report("no_majority.txt", arguments, day_text)
+  arguments = "--day day.txt --length 5m --scooters 2 --servers 3 {no_faults}"
+  expect_golden("no_majority.txt", arguments, day_text)
 }
 
 test "unlocks that never commit are ranked by their wait so far" with scenarios {
@@ -176,7 +202,14 @@ test "unlocks that never commit are ranked by their wait so far" with scenarios 
     """
 
   arguments = "--day day.txt --length 1m --scooters 3 --servers 3 --loss 100 --no-baseline"
-  expect_report("no_unlock_commits.txt", arguments, day_text)
+  expect_golden("no_unlock_commits.txt", arguments, day_text)
+}
+
+// Printing a day
+
+test "a seed's day can be printed" with scenarios {
+  arguments = "--length 2h --scooters 20 --rides 4 --crashes 2 --partitions 1 --print-day"
+  expect_golden("drawn_day.txt", arguments)
 }
 
 test "a file's day is printed in order, without what starts too late" with scenarios {
@@ -192,15 +225,28 @@ test "a file's day is printed in order, without what starts too late" with scena
     + "ride 10 07:30:00 08:00:00\r\n"
 
   arguments = "--day day.txt --length 25h --print-day"
-  expect_report("untidy.txt", arguments, day_text)
+  expect_golden("untidy.txt", arguments, day_text)
 }
 
-fn expect_refusal(arguments: Str, day_text: Str, complaint: Str) {
+test "a printed day gives the same report, however its lines are reordered" (seed: u32)
+    with scenarios {
+  // In so short a day, many things start in the same tick.
+  options = "--length 12s --scooters 12 --servers 7 --seed {seed}"
+  drawn = "{options} --rides 12 --crashes 3 --partitions 3"
   with_tool(() => {
-    write_file("day.txt", day_text)
-    result = run_command("--length 1m {arguments} {each("", "--print-day")}")
-    expect result.exit_code == 2 and result.stdout == "" and result.stderr.contains(complaint)
+    printed = run_command("{drawn} --print-day").stdout
+    var lines = printed.lines(), rng = random.new(seed)
+    rng.shuffle(edit lines)
+    write_file("day.txt", lines.join("\n"))
+    replayed = run_command("{options} --day day.txt")
+    expect replayed.exit_code == 0 and replayed == run_command(drawn)
   })
+}
+
+// Refusing a file
+
+test "a missing file is refused" with scenarios {
+  expect_refusal("--day missing.txt", "", "no such file")
 }
 
 test "a file with bad lines is refused for the first" with scenarios {
@@ -241,29 +287,7 @@ test "a file with an overlap is refused for both of its lines" with scenarios {
   expect_refusal("--day day.txt", day_text, "line 1 overlaps line 3")
 }
 
-test "a missing file is refused" with scenarios {
-  expect_refusal("--day missing.txt", "", "no such file")
-}
-
-test "--day can't be given with a count to draw, whatever its value" with scenarios {
-  option = each("--rides", "--crashes", "--partitions")
-  expect_refusal("--day day.txt {option} {each(0, 2, 6, 1500)}", "", "--day can't be given with")
-}
-
-test "a printed day gives the same report, however its lines are reordered" (seed: u32)
-    with scenarios {
-  // In so short a day, many things start in the same tick.
-  options = "--length 12s --scooters 12 --servers 7 --seed {seed}"
-  drawn = "{options} --rides 12 --crashes 3 --partitions 3"
-  with_tool(() => {
-    printed = run_command("{drawn} --print-day").stdout
-    var lines = printed.lines(), rng = random.new(seed)
-    rng.shuffle(edit lines)
-    write_file("day.txt", lines.join("\n"))
-    replayed = run_command("{options} --day day.txt")
-    expect replayed.exit_code == 0 and replayed == run_command(drawn)
-  })
-}
+// Hurrying
 
 test "after a crash fills the queues, riders only skip them with --unlocks-first" with scenarios {
   day_text = """
@@ -280,17 +304,14 @@ test "after a crash fills the queues, riders only skip them with --unlocks-first
     ("full_queues_day.txt", "--print-day --unlocks-first"),
   )
 
-  expect_report(file_name, "--day day.txt --scooters 5000 {arguments}", day_text)
+  expect_golden(file_name, "--day day.txt --scooters 5000 {arguments}", day_text)
 }
 
 test "unlocks go first in both runs" with scenarios {
   day_text = "ride 199 00:00:01 00:00:40\nride 150 00:00:03 00:00:10\n"
   arguments = "--day day.txt --scooters 200 --length 3m --wake-limit 1 --unlocks-first"
-  expect_report("hurried_at_first_start.txt", arguments, day_text)
+  expect_golden("hurried_at_first_start.txt", arguments, day_text)
 }
-
-const slow_hurry = "--day day.txt --servers 3 --length 5m --wake-limit 1 --unlocks-first"
-const no_faults = "--loss 0 --late 0 --repeat 0"
 
 test "unlocks hurry the leaders and followers that their scooters try" with scenarios {
   day_text = """
@@ -304,41 +325,32 @@ test "unlocks hurry the leaders and followers that their scooters try" with scen
     """
 
   arguments = "{slow_hurry} {no_faults} --scooters 300 --no-baseline"
-  expect_report("hurried_after_a_crash.txt", arguments, day_text)
+  expect_golden("hurried_after_a_crash.txt", arguments, day_text)
 }
 
 test "positions and locks still wait their turn" with scenarios {
   day_text = "ride 99 00:01:30 00:02:10\ncrash 0 00:01:58 00:01:59\ncrash 1 00:01:58 00:01:59\n"
-  expect_report("positions_wait.txt", "{slow_hurry} {no_faults} --scooters 100", day_text)
+  expect_golden("positions_wait.txt", "{slow_hurry} {no_faults} --scooters 100", day_text)
 }
 
 test "a committed unlock hurries the restarted follower that missed it" with scenarios {
   day_text = "crash 1 00:01:30 00:02:30\nride 99 00:02:00 00:02:10\n"
   arguments = "{slow_hurry} {no_faults} --scooters 100 --no-baseline"
-  expect_report("hurried_by_committed_unlock.txt", arguments, day_text)
+  expect_golden("hurried_by_committed_unlock.txt", arguments, day_text)
 }
 
 test "a crowd that's hurried at once wakes in the order that it unlocked" with scenarios {
   rides = List.filled_by(40, index => "ride {60 + index} 00:00:00 00:10:00\n")
   arguments = "--day day.txt --scooters 100 --wake-limit 2 --length 2m --no-baseline"
-  expect_report("hurried_crowd.txt", "{arguments} --unlocks-first", rides.join(""))
+  expect_golden("hurried_crowd.txt", "{arguments} --unlocks-first", rides.join(""))
 }
 
 test "unlocks can go first on a drawn day" with scenarios {
   arguments = "--length 20m --scooters 400 --rides 40 --crashes 3 --wake-limit 4 --no-baseline"
-  expect_report("hurried_drawn_day.txt", "{arguments} --unlocks-first")
+  expect_golden("hurried_drawn_day.txt", "{arguments} --unlocks-first")
 }
 
-// The words of the report's row for an hour such as "01:00".
-fn hour_row(report_text: Str, hour: Str) -> List<Str> {
-  row = report_text.lines().first_where(line => line.starts_with("{hour} "))
-    else panic("the run reaches that hour")
-  row.words().list()
-}
-
-fn crash_all(start: Str, end: Str) -> Text {
-  List.filled_by(5, server => "crash {server} {start} {end}\n").join("")
-}
+// The awake share and the longest wait
 
 test "no group is awake while every server is down" with scenarios {
   with_tool(() => {
@@ -371,7 +383,7 @@ test "a group that's asleep as each minute ends still counts for its time awake"
   rides =
     List.filled_by(60, minute => "ride 0 00:{minute.zero_pad(2)}:01 00:{minute.zero_pad(2)}:16\n")
   arguments = "--day day.txt --scooters 1 --length 1h --loss 0 --late 0"
-  expect_report("regular_rides.txt", arguments, rides.join(""))
+  expect_golden("regular_rides.txt", arguments, rides.join(""))
 }
 
 test "a wait that's cut short by the end of the run or by a crash still counts" with scenarios {
@@ -387,5 +399,5 @@ test "a wait that's cut short by the end of the run or by a crash still counts" 
 
   (file_name, length) = each(("queued_until_the_end.txt", "7m"), ("queued_until_a_crash.txt", "8m"))
   arguments = "--day day.txt --scooters 500 --wake-limit 1 --no-baseline --unlocks-first"
-  expect_report(file_name, "{arguments} --length {length}", day_text)
+  expect_golden(file_name, "{arguments} --length {length}", day_text)
 }
