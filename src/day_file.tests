@@ -64,6 +64,12 @@ test "the first bad line is named, even if it's after an overlap and after the r
   ) and problem == bad.problem
 }
 
+test "an overlap of crashes is named ahead of one of partitions" {
+  partition = "partition 0 00:00:00 00:00:01\n"
+  crash = "crash 1 00:00:01 00:00:02\n"
+  expect parse(partition.repeat(2) + crash.repeat(2), bounds) fails :overlap(3, 4)
+}
+
 // These are few and close together, so that they often touch, overlap or start too late.
 type Who = Int where 0 <= it < 2
 type Start = Int where 0 <= it < 12

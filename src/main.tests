@@ -37,8 +37,8 @@ fn hour_row(report_text: Str, hour: Str) -> List<Str> {
   row.words().list()
 }
 
-fn crash_all(start: Str, end: Str) -> Text {
-  List.filled_by(5, server => "crash {server} {start} {end}\n").join("")
+fn crash_all(servers: Size, start: Str, end: Str) -> Text {
+  List.filled_by(servers, server => "crash {server} {start} {end}\n").join("")
 }
 
 // Options and exit codes
@@ -71,7 +71,7 @@ table BadOptions  | arguments: Str         | complaint: Str {
   no_scooters     | "--scooters 0"         | "must be at least 1"
   no_time         | "--length 0s"          | "must be at least 1s"
   lone_replica    | "--replicas 1"         | "--replicas must be at least 2"
-  too_few_servers | "--servers 2"          | "at most --servers"
+  too_few_servers | "--servers 2"          | "--replicas must be at least 2, and at most --servers"
   not_a_percent   | "--loss 101"           | "--loss"
   negative        | "--crashes -1"         | "--crashes"
   flag_with_value | "--unlocks-first=true" | "doesn't take a value"
@@ -205,6 +205,36 @@ test "unlocks that never commit are ranked by their wait so far" with scenarios 
   expect_golden("no_unlock_commits.txt", arguments, day_text)
 }
 
+test "a group of two commits nothing while one of its servers is down" with scenarios {
+  day_text = "ride 1 00:02:00 00:03:00\ncrash 1 00:01:50 00:02:30\n"
+  arguments = "--day day.txt --length 10m --scooters 4 --servers 2 --replicas 2 {no_faults}"
+  expect_golden("groups_of_two.txt", arguments, day_text)
+}
+
+test "a group of five commits while two of its servers are cut off" with scenarios {
+  day_text = """
+    partition 0 00:02:00 00:04:00
+    partition 1 00:02:00 00:04:00
+    ride 0 00:02:30 00:03:00
+
+    """
+
+  arguments = "--day day.txt --length 10m --scooters 7 --servers 7 --replicas 5"
+  expect_golden("groups_of_five.txt", "{arguments} --loss 0 --late 0 --repeat 100", day_text)
+}
+
+test "a run's hours go on past midnight" with scenarios {
+  day_text = "ride 0 23:59:30 24:00:30\nride 0 25:00:10 26:00:00\n"
+  arguments = "--day day.txt --length 90030s --scooters 1 --servers 3 {no_faults} --no-baseline"
+  expect_golden("past_midnight.txt", arguments, day_text)
+}
+
+test "the report of a run in which every server is down" with scenarios {
+  day_text = crash_all(3, "00:00:00", "00:01:00") + "ride 0 00:00:01 00:00:02\n"
+  arguments = "--day day.txt --length 5s --scooters 1 --servers 3"
+  expect_golden("every_server_down.txt", arguments, day_text)
+}
+
 // Printing a day
 
 test "a seed's day can be printed" with scenarios {
@@ -228,6 +258,20 @@ test "a file's day is printed in order, without what starts too late" with scena
   expect_golden("untidy.txt", arguments, day_text)
 }
 
+test "servers from 10 up are printed in order of their numbers" with scenarios {
+  day_text = """
+    ride 0 00:00:01 00:00:02
+    partition 10 00:00:01 00:00:02
+    partition 2 00:00:01 00:00:03
+    crash 11 00:00:01 00:00:04
+    crash 2 00:00:01 00:00:05
+    crash 2 00:00:00.8 00:00:01
+
+    """
+
+  expect_golden("twelve_servers_day.txt", "--day day.txt --servers 12 --print-day", day_text)
+}
+
 test "a printed day gives the same report, however its lines are reordered" (seed: u32)
     with scenarios {
   // In so short a day, many things start in the same tick.
@@ -246,7 +290,7 @@ test "a printed day gives the same report, however its lines are reordered" (see
 // Refusing a file
 
 test "a missing file is refused" with scenarios {
-  expect_refusal("--day missing.txt", "", "no such file")
+  expect_refusal("--day missing.txt", "", each("can't read the --day file", "no such file"))
 }
 
 test "a file with bad lines is refused for the first" with scenarios {
@@ -285,6 +329,22 @@ test "a file with an overlap is refused for both of its lines" with scenarios {
     """
 
   expect_refusal("--day day.txt", day_text, "line 1 overlaps line 3")
+}
+
+test "of several overlaps, that of the lowest scooter is named, even if it's last" with scenarios {
+  day_text = """
+    partition 0 00:00:01 00:00:09
+    partition 0 00:00:02 00:00:03
+    crash 0 00:00:04 00:00:09
+    crash 0 00:00:05 00:00:06
+    ride 10 00:00:10 00:00:20
+    ride 10 00:00:15 00:00:25
+    ride 9 05:00:30 05:00:50
+    ride 9 05:00:00 05:00:40
+
+    """
+
+  expect_refusal("--day day.txt", day_text, "line 7 overlaps line 8")
 }
 
 // Hurrying
@@ -354,7 +414,7 @@ test "unlocks can go first on a drawn day" with scenarios {
 
 test "no group is awake while every server is down" with scenarios {
   with_tool(() => {
-    write_file("day.txt", crash_all("01:00:00", "02:00:00"))
+    write_file("day.txt", crash_all(5, "01:00:00", "02:00:00"))
     result = run_command("--day day.txt --scooters 20 --length 3h --no-baseline")
     expect hour_row(result.stdout, "01:00")[2] == "0.0%"
   })
