@@ -2,11 +2,11 @@
 // all the servers checks the rules in NOTES.md, without asking the code for its own opinion.
 import random
 import ./cluster { Cluster, Failure }
+import ./cluster_config { Config }
 import ./day_file { Bounds }
 import ./fleet { Fleet }
 import ./network { Faults }
 import ./replica { Replica }
-import ./server { Config }
 import ./ticks
 import ./times
 import ./wire { Entry, GroupId, Packet, ServerId, Term }

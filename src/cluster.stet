@@ -1,8 +1,9 @@
 // Runs the servers on the simulated network, a tick at a time, and makes them fail.
 import random
+import ./cluster_config { Config }
 import ./network { Faults, Network }
 import ./replica { Answer, Replica }
-import ./server { Config, Server }
+import ./server { Server }
 import ./tally { Tally }
 import ./wake_queue { WakeUp }
 import ./wire { GroupId, Packet, ServerId, Write }

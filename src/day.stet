@@ -1,10 +1,10 @@
 // Plays a plan on a cluster, and keeps what the report needs.
 import random
 import ./cluster { Cluster }
+import ./cluster_config { Config }
 import ./fleet { Fleet, Unlock }
 import ./network { Faults }
 import ./plan { Plan }
-import ./server { Config }
 import ./tally { Tally }
 import ./ticks
 import ./wire { GroupId }

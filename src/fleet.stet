@@ -1,7 +1,7 @@
 // The scooters. Each sends its writes one at a time, and repeats each until it's committed.
 import ./cluster { Cluster }
+import ./cluster_config { Config }
 import ./log { Log }
-import ./server { Config }
 import ./ticks
 import ./wire { Entry, Event, GroupId, ServerId, Write }
 

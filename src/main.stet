@@ -3,6 +3,7 @@ import cli
 import io
 import random
 import ./cluster { Cluster }
+import ./cluster_config { Config }
 import ./day
 import ./day_file { Bounds, Refusal }
 import ./log { Log }
@@ -11,7 +12,7 @@ import ./plan { Demand, Plan }
 import ./raft { Node }
 import ./replica { Replica }
 import ./report
-import ./server { Config, Server }
+import ./server { Server }
 import ./ticks
 import ./wire { Outbox }
 

@@ -1,9 +1,9 @@
 // Turns the outcome of a day into text.
 import unicode
+import ./cluster_config { Config }
 import ./day { Hour, Outcome }
 import ./fleet { Unlock }
 import ./plan { Outage, Plan }
-import ./server { Config }
 import ./tally { Tally, Traffic }
 import ./ticks
 import ./times

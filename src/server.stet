@@ -1,33 +1,13 @@
 // The rules that each server follows. It holds a replica of many groups, watches the other servers,
 // and decides which of its replicas wake in each tick. It only acts by adding to its outbox.
 import random
+import ./cluster_config { Config }
 import ./liveness { Liveness }
 import ./raft { Node }
 import ./replica { Answer, Replica }
 import ./ticks
-import ./wake_queue { Limit, Reason, WakeQueue, WakeUp }
+import ./wake_queue { Reason, WakeQueue, WakeUp }
 import ./wire { Body, GroupId, Outbox, Packet, ServerId, Write }
-
-// What every server is told about the cluster.
-pub data Config {
-  servers: Size,
-  groups: Size,
-  replicas: Size = 3,
-  wake_limit: Limit,
-  may_sleep: Bool = true,
-  unlocks_first: Bool = false,  // Whether an unlock hurries a replica that's waiting to wake.
-} where 2 <= replicas <= servers
-
-// Groups are dealt round the servers, so each server holds about the same number.
-pub fn Config.members(self, group: GroupId) -> List<ServerId> {
-  // No server counts twice toward a majority.
-  claim result.size == @replicas
-  claim every at, member in result {
-    every earlier in 0..at { result[earlier] != member }
-  }
-
-  List.filled_by(@replicas, offset => ServerId((group + offset) % @servers))
-}
 
 pub type Server {
   pub readonly id: ServerId,
