@@ -161,7 +161,7 @@ pub fn Node.tick(edit self, edit out: Outbox) {
 }
 
 // Whether this log has the same term as the append's sender at each place that the append names.
-spec fn Node.holds(self, append: Append) -> Bool {
+spec fn Node.agrees_with(self, append: Append) -> Bool {
   entries = @log.entries
   append.after + append.entries.size <= entries.size
     and (append.after == 0 or entries[append.after - 1].term == append.after_term)
@@ -212,7 +212,7 @@ pub fn Node.receive(edit self, from: ServerId, message: Message, edit out: Outbo
   claim if @log.committed > old @log.committed and @role is not :leader {
     message.term == @term
       and message.body is :append(append)
-      and @holds(append)
+      and @agrees_with(append)
       and @log.committed <= min(append.committed, append.after + append.entries.size)
   }
 
@@ -235,7 +235,7 @@ pub fn Node.receive(edit self, from: ServerId, message: Message, edit out: Outbo
       to == from
         and message.term == sender.term
         and message.body is :append(append)
-        and sender.holds(append)
+        and sender.agrees_with(append)
         and size == append.after + append.entries.size
     }
   }
@@ -279,7 +279,7 @@ spec fn Node.may_say(self, to: ServerId, body: Body) -> Bool {
       and candidacy.last_term == (@log.entries.last()?.term else 0)
     :vote(round) => round is :trial or @voted_for == to
     :append(append) => @role is :leader
-      and @holds(append)
+      and @agrees_with(append)
       and append.entries == @log.entries[append.after..]
       and append.committed == @log.committed
       and append.wakes == @wakes

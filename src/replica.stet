@@ -14,6 +14,13 @@ pub type Mode =
 // The answer to a scooter, which repeats its write until it hears `committed`.
 pub type Answer = committed | replicating | needs_waking | not_leader(ServerId?)
 
+// What a replica did with a Raft message.
+pub type Receipt =
+  | handled     // It was awake, and acted on the message at once.
+  | held        // It will act on the message when it wakes, and so it needs waking.
+  | superseded  // It dropped the message, since it holds one of a newer term from the same sender.
+  | ignored     // The message isn't worth waking for.
+
 pub type Replica {
   pub readonly node: Node,
   pub readonly mode: Mode = :unstarted,
@@ -175,12 +182,7 @@ pub fn Replica.tick(edit self, edit out: Outbox) {
   }
 }
 
-// Whether it will act on that message when it wakes.
-pub fn Replica.holds(self, from: ServerId, message: Message) -> Bool { @held.get(from) == message }
-
-// Returns true if the replica needs waking, since it holds the message, or one of a newer term from
-// the same sender.
-pub fn Replica.receive(edit self, from: ServerId, message: Message, edit out: Outbox) -> Bool {
+pub fn Replica.receive(edit self, from: ServerId, message: Message, edit out: Outbox) -> Receipt {
   claim @mode == old @mode
   claim if @mode is not :awake { identical(@node, old @node) and out == old out }
   claim out.sleep_packets() == (old out).sleep_packets()
@@ -191,30 +193,38 @@ pub fn Replica.receive(edit self, from: ServerId, message: Message, edit out: Ou
     (old @held).get(sender) == kept or (sender == from and kept == message)
   }
 
+  // The receipt is true.
+  claim (result is :handled) == (@mode is :awake)
+  claim if result is :held { @held.get(from) == message } else { identical(@held, old @held) }
+  claim if result is :superseded { @held.get(from) is some(kept) and kept.term > message.term }
+
   // A sleeper never ignores a newer term.
   claim @has_heard_of(message.term)
-  claim if @mode is not :awake and message.term > @node.term {
-    result and @held.get(from) is some(kept) and (kept == message or kept.term > message.term)
-  }
+  claim if @mode is not :awake and message.term > @node.term { result is :held | :superseded }
 
   // A follower sleeps through its leader's appends from before the sleep message, and no others.
-  claim if (old self).slept_after(from, message) { not result and identical(self, old self) }
-  claim if (old self).slept_before(from, message) { result and @needs_waking() }
+  claim if (old self).slept_after(from, message) {
+    result is :ignored and identical(self, old self)
+  }
 
-  // It takes in just those appends that it must wake for.
+  claim if (old self).slept_before(from, message) {
+    result is :held | :superseded and @needs_waking()
+  }
+
+  // It holds just those appends that it must wake for.
   claim if message.body is :append(_) {
-    (result and @holds(from, message)) == (old self).must_wake_for(from, message)
+    (result is :held) == (old self).must_wake_for(from, message)
   }
 
   if @mode is :awake {
     @node.receive(from, message, edit out)
-    return false
+    return :handled
   }
 
-  if not @is_worth_waking_for(from, message) { return false }
-  is_superseded = @held.get(from) is some(waiting) and waiting.term > message.term
-  if not is_superseded { @held[from] = message }
-  true
+  if not @is_worth_waking_for(from, message) { return :ignored }
+  if @held.get(from) is some(waiting) and waiting.term > message.term { return :superseded }
+  @held[from] = message
+  :held
 }
 
 fn Replica.is_worth_waking_for(self, from: ServerId, message: Message) -> Bool {

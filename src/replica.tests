@@ -15,7 +15,7 @@ fn Trio.post(edit self, take out: Outbox) {
     var replies = Outbox.new(packet.to)
     edit replica = @replicas[packet.to]
     match packet.payload {
-      :raft(_, message) => if replica.receive(packet.from, message, edit replies) {
+      :raft(_, message) => if replica.receive(packet.from, message, edit replies) is :held {
         replica.wake(false, edit replies)
       }
       :sleep(_, sleep) => replica.receive_sleep(packet.from, sleep)
@@ -118,7 +118,7 @@ test "a message from an older term doesn't wake a sleeper" {
   var sleeper = copy sleeping_trio().replicas[each(0, 1)]
   var out = Outbox.new(sleeper.node.id)
   candidacy = Candidacy { round: :real, log_size: 0, last_term: 0 }
-  expect not sleeper.receive(2, Message { term: 0, body: :ask_vote(candidacy) }, edit out)
+  expect sleeper.receive(2, Message { term: 0, body: :ask_vote(candidacy) }, edit out) == :ignored
   expect sleeper.held.is_empty()
 }
 
@@ -197,14 +197,26 @@ test "a sleep message doesn't commit a log of the right size from the wrong term
 
 test "a sleeper ignores late answers, and holds a newer term until it's woken" {
   var leader = copy sleeping_trio().replicas[0], out = Outbox.new(0)
-  expect not leader.receive(1, Message { term: 1, body: :accepted(1) }, edit out)
+  expect leader.receive(1, Message { term: 1, body: :accepted(1) }, edit out) == :ignored
 
   candidacy = Candidacy { round: :real, log_size: 1, last_term: 1 }
-  expect leader.receive(1, Message { term: 2, body: :ask_vote(candidacy) }, edit out)
+  expect leader.receive(1, Message { term: 2, body: :ask_vote(candidacy) }, edit out) == :held
   expect leader.mode is :asleep and out.packets.is_empty()
 
   leader.wake(false, edit out)
   expect out.packets.last()?.payload == :raft(0, Message { term: 2, body: :vote(:real) })
+}
+
+test "a sleeper drops a message for one of a newer term that it holds from the same sender" {
+  var follower = copy sleeping_trio().replicas[1], out = Outbox.new(1)
+  older = Message { term: 2, body: :outdated }
+  newer = Message { term: 3, body: :outdated }
+  expect follower.receive(2, newer, edit out) == :held
+  expect follower.receive(2, older, edit out) == :superseded and follower.held[2] == newer
+  expect follower.receive(0, older, edit out) == :held
+
+  follower.wake(false, edit out)
+  expect follower.node.term == 3 and follower.receive(2, older, edit out) == :handled
 }
 
 type Step = idle | write | wake_leader | restart_follower | new_term
@@ -238,19 +250,19 @@ fn Trio.take_step(edit self, step: Step) {
   @run(2 * ticks.election + ticks.heartbeat)
 }
 
-// Whether each append among those packets would wake the sleeper. None gets an answer as it sleeps.
-fn wakes_for_appends(sleeper: Replica, packets: [Packet]) -> List<Bool> {
-  var answers = List<Bool>()
+// What the sleeper would do with each append among those packets. None gets an answer as it sleeps.
+fn receipts_for_appends(sleeper: Replica, packets: [Packet]) -> List<Receipt> {
+  var receipts = List<Receipt>()
   for packet in packets {
     :raft(_, message) = packet.payload else continue
     if message.body is not :append(_) { continue }
     var replica = copy sleeper, out = Outbox.new(sleeper.node.id)
-    wakes = replica.receive(packet.from, message, edit out)
-    expect out.packets.is_empty() and replica.held.is_empty() != wakes
-    answers.push(wakes)
+    receipt = replica.receive(packet.from, message, edit out)
+    expect out.packets.is_empty() and replica.held.is_empty() == (receipt is :ignored)
+    receipts.push(receipt)
   }
 
-  answers
+  receipts
 }
 
 // This goes by the order in which the packets were really sent, and not by what they say.
@@ -270,8 +282,8 @@ test "a sleeper wakes for just the appends that were sent after its sleep messag
       follower.wake(false, edit out)
       follower.receive_sleep(packet.from, sleep)
       if follower.mode is :awake { continue }
-      expect not wakes_for_appends(follower, packets[..at]).has(true)
-      expect not wakes_for_appends(follower, packets[at..]).has(false)
+      expect receipts_for_appends(follower, packets[..at]).all(receipt => receipt is :ignored)
+      expect receipts_for_appends(follower, packets[at..]).all(receipt => receipt is :held)
     }
   }
 }

@@ -306,13 +306,9 @@ pub fn Server.receive(edit self, packet: Packet) {
     :alive => {}
     :raft(group, message) => {
       edit replica = @replicas.get(group) else panic("only a group's members are sent its messages")
-      if replica.receive(packet.from, message, edit @out) {
+      if replica.receive(packet.from, message, edit @out) is :held {
         @queue.add(WakeUp { group, reason: reason_to_wake(message.body), queued_at: @uptime })
-        if @config.unlocks_first
-            and message.body.has_unlock()
-            and replica.holds(packet.from, message) {
-          @queue.hurry(group)
-        }
+        if @config.unlocks_first and message.body.has_unlock() { @queue.hurry(group) }
       }
     }
     :sleep(group, sleep) => {
