@@ -16,7 +16,7 @@ pub type Cluster {
   pub readonly config: Config,
   pub readonly servers: List<Server>,
   pub readonly is_up: List<Bool>,
-  pub readonly awake: Set<GroupId>,  // Finding these afresh in each tick would be too slow.
+  pub readonly active: Set<GroupId>,  // Finding these afresh in each tick would be too slow.
   pub readonly now: Size = 0,
   pub readonly tally: Tally = Tally.new(),
   pub network: Network,
@@ -24,11 +24,11 @@ pub type Cluster {
   claim @is_up.size == @servers.size and every id, server in @servers { server.id == id }
   claim every server in @servers { server.config == @config }
 
-  // A group is awake just when a running server has a replica of it that isn't asleep.
-  claim every group: GroupId { @awake.has(group) == is_awake(group, @servers, @is_up) }
+  // A group is active just when a running server has a replica of it that isn't asleep.
+  claim every group: GroupId { @active.has(group) == is_active(group, @servers, @is_up) }
 
-spec fn is_awake(group: GroupId, servers: [Server], is_up: [Bool]) -> Bool {
-  any id, server in servers { is_up.get(id) == true and server.keeps_awake(group) }
+spec fn is_active(group: GroupId, servers: [Server], is_up: [Bool]) -> Bool {
+  any id, server in servers { is_up.get(id) == true and server.is_active(group) }
 }
 
 pub fn Cluster.new(config: Config, faults: Faults, take rng: random.Rng) -> Cluster {
@@ -38,9 +38,9 @@ pub fn Cluster.new(config: Config, faults: Faults, take rng: random.Rng) -> Clus
   for id in 0..config.servers { servers.push(Server.new(id, config, edit rng)) }
   is_up = List.filled(config.servers, true)
   all_groups = List.filled_by(config.groups, group => GroupId(group))
-  var awake = Set<GroupId>()
-  recheck(edit awake, all_groups, config, servers, is_up)
-  Cluster { config, servers, is_up, awake, network: Network.new(config.servers, faults, rng) }
+  var active = Set<GroupId>()
+  recheck(edit active, all_groups, config, servers, is_up)
+  Cluster { config, servers, is_up, active, network: Network.new(config.servers, faults, rng) }
 }
 
 pub fn Cluster.begin(edit self, failure: Failure, id: ServerId) {
@@ -48,7 +48,7 @@ pub fn Cluster.begin(edit self, failure: Failure, id: ServerId) {
     :crash => {
       @count_unfinished_waits(id)
       @is_up[id] = false
-      recheck(edit @awake, @servers[id].replicas.keys(), @config, @servers, @is_up)
+      recheck(edit @active, @servers[id].replicas.keys(), @config, @servers, @is_up)
     }
     :partition => @network.cut_off(id)
   }
@@ -63,7 +63,7 @@ pub fn Cluster.end(edit self, failure: Failure, id: ServerId) {
     :crash => {
       @is_up[id] = true
       @servers[id].restart()
-      recheck(edit @awake, @servers[id].replicas.keys(), @config, @servers, @is_up)
+      recheck(edit @active, @servers[id].replicas.keys(), @config, @servers, @is_up)
     }
     :partition => @network.reconnect(id)
   }
@@ -102,8 +102,7 @@ pub fn Cluster.tick(edit self) {
   for packet in @network.tick() {
     invariant every at, other in @servers {
       every group: GroupId {
-        other.keeps_awake(group) == (old @servers)[at].keeps_awake(group)
-          or may_have_changed.has(group)
+        other.is_active(group) == (old @servers)[at].is_active(group) or may_have_changed.has(group)
       }
     }
 
@@ -118,8 +117,7 @@ pub fn Cluster.tick(edit self) {
 
     invariant every at, other in @servers {
       every group: GroupId {
-        other.keeps_awake(group) == (old @servers)[at].keeps_awake(group)
-          or may_have_changed.has(group)
+        other.is_active(group) == (old @servers)[at].is_active(group) or may_have_changed.has(group)
       }
     }
 
@@ -132,7 +130,7 @@ pub fn Cluster.tick(edit self) {
 
     // The proof is much slower without this step.
     prove every group: GroupId {
-      server.keeps_awake(group) == was.keeps_awake(group) or may_have_changed.has(group)
+      server.is_active(group) == was.is_active(group) or may_have_changed.has(group)
     }
 
     @tally.count_wake_ups(woken, uptime)
@@ -142,7 +140,7 @@ pub fn Cluster.tick(edit self) {
     }
   }
 
-  recheck(edit @awake, may_have_changed, @config, @servers, @is_up)
+  recheck(edit @active, may_have_changed, @config, @servers, @is_up)
   @now += 1
 }
 
@@ -173,9 +171,9 @@ fn note_changes(edit groups: List<GroupId>, woken: [WakeUp], sent: [Packet]) {
   }
 }
 
-// Brings `awake` up to date for these groups.
+// Brings `active` up to date for these groups.
 fn recheck(
-  edit awake: Set<GroupId>,
+  edit active: Set<GroupId>,
   groups: [GroupId],
   config: Config,
   servers: [Server],
@@ -183,24 +181,24 @@ fn recheck(
 ) {
   proved require every id, server in servers { server.id == id and server.config == config }
   claim every group: GroupId {
-    awake.has(group)
-      == if groups.has(group) { is_awake(group, servers, is_up) } else { (old awake).has(group) }
+    active.has(group)
+      == if groups.has(group) { is_active(group, servers, is_up) } else { (old active).has(group) }
   }
 
   for at, group in groups {
     invariant every other: GroupId {
-      awake.has(other)
+      active.has(other)
         == if groups[..at].has(other) {
-          is_awake(other, servers, is_up)
+          is_active(other, servers, is_up)
         } else {
-          (old awake).has(other)
+          (old active).has(other)
         }
     }
 
-    if config.members(group).any(id => is_up[id] and servers[id].keeps_awake(group)) {
-      awake.add(group)
+    if config.members(group).any(id => is_up[id] and servers[id].is_active(group)) {
+      active.add(group)
     } else {
-      awake.swap_remove(group)
+      active.swap_remove(group)
     }
   }
 }

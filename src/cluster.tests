@@ -136,17 +136,17 @@ test "groups go back to sleep even if the queue takes longer than the idle time"
   expect cluster.sleeping_groups() == config.groups
 }
 
-test "a group is awake or asleep by its running replicas, and neither if it has none" {
+test "a group is active or asleep by its running replicas, and neither if it has none" {
   var cluster = sleeping_cluster(1)
   cluster.begin(:crash, 0)
   cluster.end(:crash, 0)
-  expect not cluster.is_asleep(0) and cluster.awake.has(0)
+  expect not cluster.is_asleep(0) and cluster.active.has(0)
 
   cluster.begin(:crash, 0)
-  expect cluster.is_asleep(0) and not cluster.awake.has(0)
+  expect cluster.is_asleep(0) and not cluster.active.has(0)
 
   for id in 1..=2 { cluster.begin(:crash, id) }
-  expect not cluster.is_asleep(0) and not cluster.awake.has(0) and cluster.is_asleep(1)
+  expect not cluster.is_asleep(0) and not cluster.active.has(0) and cluster.is_asleep(1)
 }
 
 test "an idle cluster sleeps through repeats of every append that it ever sent" (seed: u32) {

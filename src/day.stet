@@ -9,8 +9,13 @@ import ./tally { Tally }
 import ./ticks
 import ./wire { GroupId }
 
-// An hour of the run, or the part of one that it ends with. Groups are counted after each tick.
-pub data Hour { samples: Int = 0, awake: Int = 0, wake_ups: Int = 0, messages: Int = 0 }
+// An hour of the run, or the part of one that it ends with.
+pub data Hour {
+  tick_count: Int = 0,
+  active_group_ticks: Int = 0,  // The active groups after each tick, summed over all its ticks.
+  wake_ups: Int = 0,
+  messages: Int = 0,
+}
 
 pub data Outcome {
   tally: Tally,
@@ -52,8 +57,8 @@ pub fn play(plan: Plan, config: Config, faults: Faults, take rng: random.Rng) ->
 
       fleet.tick(edit cluster)
       cluster.tick()
-      hour.samples += 1
-      hour.awake += cluster.awake.size
+      hour.tick_count += 1
+      hour.active_group_ticks += cluster.active.size
     }
 
     hour.wake_ups = cluster.tally.total_woken() - wake_ups_before

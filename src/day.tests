@@ -20,8 +20,9 @@ test "a plan's writes all commit, and its idle time costs only liveness signals"
   outcome = play(quiet_plan, config, Faults {}, random.new(1))
   expect outcome.latencies.size == 21 and outcome.unconfirmed == 0 and outcome.damaged_log is none
   expect outcome.tally.woken(:own_restart) == 4 and outcome.tally.woken(:write) == 1
-  expect outcome.hours.size == 2 and outcome.hours[0].samples == 18_000
-  expect outcome.hours[1] == Hour { samples: 3000, awake: 0, wake_ups: 0, messages: 600 * 6 }
+  expect outcome.hours.size == 2 and outcome.hours[0].tick_count == 18_000
+  expect outcome.hours[1]
+    == Hour { tick_count: 3000, active_group_ticks: 0, wake_ups: 0, messages: 600 * 6 }
   expect outcome.hours.sum(hour => hour.messages) == outcome.tally.total_sent()
 }
 
@@ -30,7 +31,8 @@ test "without sleep, the same writes commit, and every group keeps up its heartb
   expect outcome.latencies.size == 21 and outcome.tally.sent(:sleep) == 0
 
   // Each second has 2 heartbeats and their 2 answers for each group, and nothing else.
-  expect outcome.hours[1] == Hour { samples: 3000, awake: 3000 * 4, messages: 600 * 4 * 4 }
+  expect outcome.hours[1]
+    == Hour { tick_count: 3000, active_group_ticks: 3000 * 4, messages: 600 * 4 * 4 }
 }
 
 test "on any network, only sleep is charged for liveness signals" (seed: u32, faults: Faults) {
@@ -101,21 +103,21 @@ test "each hour's awake share is the average over all of its ticks" (seed: u32) 
   drawn = Config { servers: 4, groups: 4, replicas: 2 + rng.below(3), wake_limit: 1 }
   plan = draw_plan(drawn, length, edit rng)
 
-  var awake_by_tick = List<Int>()
+  var active_by_tick = List<Int>()
   watch(plan, drawn, some_faults, seed, cluster => {
-    var awake = Set<GroupId>()
+    var active = Set<GroupId>()
     for id, server in cluster.servers {
       for group, replica in server.replicas {
-        if cluster.is_up[id] and replica.mode is not :asleep { awake.add(group) }
+        if cluster.is_up[id] and replica.mode is not :asleep { active.add(group) }
       }
     }
 
-    awake_by_tick.push(awake.size)
+    active_by_tick.push(active.size)
   })
 
   hours = play(plan, drawn, some_faults, random.new(seed)).hours
-  expect hours.map(hour => (hour.awake, hour.samples))
-    == awake_by_tick.chunks(ticks.per_hour).map(counts => (counts.sum(), Int(counts.size)))
+  expect hours.map(hour => (hour.active_group_ticks, hour.tick_count))
+    == active_by_tick.chunks(ticks.per_hour).map(counts => (counts.sum(), Int(counts.size)))
 }
 
 test "the longest wait is the most ticks that any replica stayed queued, however that ended" (

@@ -30,13 +30,15 @@ fn heading(plan: Plan, config: Config) -> Text {
     + "on {config.servers} servers with {config.replicas} replicas of each log.\n"
 }
 
+// "Groups awake" is the share that are active, which includes those that have yet to start.
 fn timeline(hours: [Hour], groups: Int) -> Text {
   var rows: List<List<Text>> = [["Hour", "Groups awake", "", "Wake-ups", "Messages"]]
   for index, hour in hours {
-    total = hour.samples * groups
-    bar = "#".repeat((bar_width * hour.awake).ceil_div(total)).pad_end(bar_width, '.')
+    total = hour.tick_count * groups
+    active = hour.active_group_ticks
+    bar = "#".repeat((bar_width * active).ceil_div(total)).pad_end(bar_width, '.')
     counts = [hour.wake_ups.with_commas(), hour.messages.with_commas()]
-    rows.push(["{index.zero_pad(2)}:00", bar, percent(hour.awake, total), counts[0], counts[1]])
+    rows.push(["{index.zero_pad(2)}:00", bar, percent(active, total), counts[0], counts[1]])
   }
 
   unicode.format_table(rows, [:left, :left, :right, :right, :right])

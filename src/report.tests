@@ -23,8 +23,8 @@ test "a failed audit names the scooter" {
 test "each figure comes from its own setting, hour and run" {
   config = Config { servers: 5, groups: 4, replicas: 3, wake_limit: 8 }
   hours: List<Hour> = [
-    Hour { samples: 60, awake: 240, wake_ups: 6, messages: 70 },
-    Hour { samples: 60, wake_ups: 2, messages: 30 },
+    Hour { tick_count: 60, active_group_ticks: 240, wake_ups: 6, messages: 70 },
+    Hour { tick_count: 60, wake_ups: 2, messages: 30 },
   ]
 
   asleep = Outcome {

@@ -98,8 +98,8 @@ spec fn Server.is_awake(self, group: GroupId) -> Bool {
   @replicas.get(group) is some(replica) and replica.mode is :awake
 }
 
-// Whether it has a replica of that group that's awake, or has yet to start.
-pub fn Server.keeps_awake(self, group: GroupId) -> Bool {
+// A replica is active unless it's asleep, so one that has yet to start is active but not awake.
+pub fn Server.is_active(self, group: GroupId) -> Bool {
   claim result == (@replicas.has(group) and @replicas[group].mode is :awake | :unstarted)
 
   @replicas.get(group) is some(replica) and replica.mode is not :asleep
@@ -147,7 +147,7 @@ pub fn Server.take_packets(edit self) -> List<Packet> {
 
 pub fn Server.submit(edit self, group: GroupId, write: Write) -> Answer {
   claim every any_group: GroupId { @is_awake(any_group) == (old self).is_awake(any_group) }
-  claim every other: GroupId { @keeps_awake(other) == (old self).keeps_awake(other) }
+  claim every other: GroupId { @is_active(other) == (old self).is_active(other) }
   claim if result is :needs_waking { @queue.has(group) }
   claim before WakeQueue.add(_, wake_up) { wake_up.group == group and wake_up.reason is :write }
 
@@ -212,7 +212,7 @@ pub fn Server.receive(edit self, packet: Packet) {
   }
 
   claim every group: GroupId {
-    @keeps_awake(group) == (old self).keeps_awake(group) or packet.is_sleep_for(group)
+    @is_active(group) == (old self).is_active(group) or packet.is_sleep_for(group)
   }
 
   // A Raft message only reaches its own group's replica, just as it came, under its real sender.
@@ -341,7 +341,7 @@ pub fn Server.tick(edit self) -> List<WakeUp> {
 
   // A replica that wakes is in the result, and one that falls asleep sends a sleep message.
   claim every group: GroupId {
-    @keeps_awake(group) == (old self).keeps_awake(group)
+    @is_active(group) == (old self).is_active(group)
       or any wake_up in result { wake_up.group == group }
       or any packet in @out.sleep_packets() { packet.is_sleep_for(group) }
   }
