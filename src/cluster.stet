@@ -1,12 +1,12 @@
 // Runs the servers on the simulated network, a tick at a time, and makes them fail.
 import random
+import ./census { Census, is_active }
 import ./cluster_config { Config }
 import ./network { Faults, Network }
 import ./replica { Answer, Replica }
 import ./server { Server }
 import ./tally { Tally }
-import ./wake_queue { WakeUp }
-import ./wire { GroupId, Packet, ServerId, Write }
+import ./wire { GroupId, ServerId, Write }
 
 pub type Failure =
   | crash      // The server stops, and later restarts from its disk.
@@ -16,20 +16,18 @@ pub type Cluster {
   pub readonly config: Config,
   pub readonly servers: List<Server>,
   pub readonly is_up: List<Bool>,
-  pub readonly active: Set<GroupId>,  // Finding these afresh in each tick would be too slow.
   pub readonly now: Size = 0,
   pub readonly tally: Tally = Tally.new(),
+  pub readonly census: Census,
   pub network: Network,
 }
   claim @is_up.size == @servers.size and every id, server in @servers { server.id == id }
   claim every server in @servers { server.config == @config }
 
-  // A group is active just when a running server has a replica of it that isn't asleep.
-  claim every group: GroupId { @active.has(group) == is_active(group, @servers, @is_up) }
-
-spec fn is_active(group: GroupId, servers: [Server], is_up: [Bool]) -> Bool {
-  any id, server in servers { is_up.get(id) == true and server.is_active(group) }
-}
+  // The census has been told of every change.
+  claim every group: GroupId {
+    @census.stale.has(group) or @census.active.has(group) == is_active(group, @servers, @is_up)
+  }
 
 pub fn Cluster.new(config: Config, faults: Faults, take rng: random.Rng) -> Cluster {
   claim result.config == config
@@ -37,18 +35,16 @@ pub fn Cluster.new(config: Config, faults: Faults, take rng: random.Rng) -> Clus
   var servers = List<Server>()
   for id in 0..config.servers { servers.push(Server.new(id, config, edit rng)) }
   is_up = List.filled(config.servers, true)
-  all_groups = List.filled_by(config.groups, group => GroupId(group))
-  var active = Set<GroupId>()
-  recheck(edit active, all_groups, config, servers, is_up)
-  Cluster { config, servers, is_up, active, network: Network.new(config.servers, faults, rng) }
+  network = Network.new(config.servers, faults, rng)
+  Cluster { config, servers, is_up, census: Census.new(config.groups), network }
 }
 
 pub fn Cluster.begin(edit self, failure: Failure, id: ServerId) {
   match failure {
     :crash => {
-      @count_unfinished_waits(id)
+      @count_waits_on(id)
       @is_up[id] = false
-      recheck(edit @active, @servers[id].replicas.keys(), @config, @servers, @is_up)
+      @census.note_server(@servers[id])
     }
     :partition => @network.cut_off(id)
   }
@@ -63,7 +59,7 @@ pub fn Cluster.end(edit self, failure: Failure, id: ServerId) {
     :crash => {
       @is_up[id] = true
       @servers[id].restart()
-      recheck(edit @active, @servers[id].replicas.keys(), @config, @servers, @is_up)
+      @census.note_server(@servers[id])
     }
     :partition => @network.reconnect(id)
   }
@@ -97,108 +93,68 @@ pub fn Cluster.tick(edit self) {
     packet.to == server.id and last Network.tick returned arrived and arrived.has(packet)
   }
 
-  // A replica only falls asleep as it sends or gets a sleep message.
-  var may_have_changed = List<GroupId>()
-  for packet in @network.tick() {
-    invariant every at, other in @servers {
-      every group: GroupId {
-        other.is_active(group) == (old @servers)[at].is_active(group) or may_have_changed.has(group)
-      }
-    }
-
-    if packet.payload is :sleep(group, _) { may_have_changed.push(group) }
-    if @is_up[packet.to] { @servers[packet.to].receive(packet) }
-  }
-
-  for id, edit server in @servers {
-    invariant every at, other in @servers {
-      other.uptime == (old @servers)[at].uptime + Int(at < id and @is_up[at])
-    }
-
-    invariant every at, other in @servers {
-      every group: GroupId {
-        other.is_active(group) == (old @servers)[at].is_active(group) or may_have_changed.has(group)
-      }
-    }
-
-    if not @is_up[id] { continue }
-    uptime = server.uptime
-    spec was = server
-    woken = server.tick()
-    packets = server.take_packets()
-    note_changes(edit may_have_changed, woken, packets)
-
-    // The proof is much slower without this step.
-    prove every group: GroupId {
-      server.is_active(group) == was.is_active(group) or may_have_changed.has(group)
-    }
-
-    @tally.count_wake_ups(woken, uptime)
-    for packet in take packets {
-      @tally.count_packet(packet.payload)
-      @network.send(packet)
-    }
-  }
-
-  recheck(edit @active, may_have_changed, @config, @servers, @is_up)
+  @deliver_packets()
+  @tick_servers()
   @now += 1
 }
 
-// Ends the run. A server that's down has the queue and the uptime that it crashed with.
-pub fn Cluster.finish(edit self) {
-  for id in 0..@servers.size { @count_unfinished_waits(id) }
+fn Cluster.deliver_packets(edit self) {
+  for packet in @network.tick() {
+    @census.note_packet(packet)
+    if @is_up[packet.to] { @servers[packet.to].receive(packet) }
+  }
 }
 
-fn Cluster.count_unfinished_waits(edit self, id: ServerId) {
-  @tally.count_waits(@servers[id].queue.list(), @servers[id].uptime)
+fn Cluster.tick_servers(edit self) {
+  for id in 0..@servers.size {
+    invariant every at, server in @servers {
+      server.uptime == (old @servers)[at].uptime + Int(at < id and @is_up[at])
+    }
+
+    if @is_up[id] { @tick_server(id) }
+  }
+}
+
+fn Cluster.tick_server(edit self, id: ServerId) {
+  uptime = @servers[id].uptime
+  woken = @servers[id].tick()
+  packets = @servers[id].take_packets()
+  @census.note_tick(woken, packets)
+  prove every group: GroupId {
+    @servers[id].is_active(group) == (old @servers)[id].is_active(group) or @census.stale.has(group)
+  }
+
+  @tally.count_wake_ups(woken, uptime)
+  for packet in take packets {
+    @tally.count_packet(packet.payload)
+    @network.send(packet)
+  }
 }
 
 pub fn Cluster.replica(self, id: ServerId, group: GroupId) -> read Replica {
   @servers[id].replicas.get(group) else panic("only a group's members have a replica of it")
 }
 
-// Adds the groups that a server has just woken, or sent sleep messages for.
-fn note_changes(edit groups: List<GroupId>, woken: [WakeUp], sent: [Packet]) {
-  claim every group in old groups { groups.has(group) }
-  claim every wake_up in woken { groups.has(wake_up.group) }
-  claim every packet in sent {
-    if packet.payload is :sleep(group, _) { groups.has(group) }
+// For the report
+
+// This edits nothing but the census, which it brings up to date.
+pub fn Cluster.count_active_groups(edit self) -> Size {
+  claim result == @census.active.size
+  claim every group: GroupId {
+    @census.active.has(group) == is_active(group, old @servers, old @is_up)
   }
 
-  for wake_up in woken { groups.push(wake_up.group) }
-  for packet in sent {
-    if packet.payload is :sleep(group, _) { groups.push(group) }
+  @census.recheck(@config, @servers, @is_up)
+  @census.active.size
+}
+
+// Counts the waits that the run's end cuts short. A crashed server's were counted as it crashed.
+pub fn Cluster.count_unfinished_waits(edit self) {
+  for id in 0..@servers.size {
+    if @is_up[id] { @count_waits_on(id) }
   }
 }
 
-// Brings `active` up to date for these groups.
-fn recheck(
-  edit active: Set<GroupId>,
-  groups: [GroupId],
-  config: Config,
-  servers: [Server],
-  is_up: [Bool],
-) {
-  proved require every id, server in servers { server.id == id and server.config == config }
-  claim every group: GroupId {
-    active.has(group)
-      == if groups.has(group) { is_active(group, servers, is_up) } else { (old active).has(group) }
-  }
-
-  for at, group in groups {
-    invariant every other: GroupId {
-      active.has(other)
-        == if groups[..at].has(other) {
-          is_active(other, servers, is_up)
-        } else {
-          (old active).has(other)
-        }
-    }
-
-    if config.members(group).any(id => is_up[id] and servers[id].is_active(group)) {
-      active.add(group)
-    } else {
-      active.swap_remove(group)
-    }
-  }
+fn Cluster.count_waits_on(edit self, id: ServerId) {
+  @tally.count_waits(@servers[id].queue.list(), @servers[id].uptime)
 }

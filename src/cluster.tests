@@ -29,6 +29,11 @@ fn Cluster.sleeping_groups(self) -> Size {
   count
 }
 
+fn Cluster.counts_as_active(edit self, group: GroupId) -> Bool {
+  _ = @count_active_groups()
+  @census.active.has(group)
+}
+
 const groups = 30
 const settle = 2 * ticks.per_minute
 
@@ -140,13 +145,13 @@ test "a group is active or asleep by its running replicas, and neither if it has
   var cluster = sleeping_cluster(1)
   cluster.begin(:crash, 0)
   cluster.end(:crash, 0)
-  expect not cluster.is_asleep(0) and cluster.active.has(0)
+  expect not cluster.is_asleep(0) and cluster.counts_as_active(0)
 
   cluster.begin(:crash, 0)
-  expect cluster.is_asleep(0) and not cluster.active.has(0)
+  expect cluster.is_asleep(0) and not cluster.counts_as_active(0)
 
   for id in 1..=2 { cluster.begin(:crash, id) }
-  expect not cluster.is_asleep(0) and not cluster.active.has(0) and cluster.is_asleep(1)
+  expect not cluster.is_asleep(0) and not cluster.counts_as_active(0) and cluster.is_asleep(1)
 }
 
 test "an idle cluster sleeps through repeats of every append that it ever sent" (seed: u32) {

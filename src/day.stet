@@ -58,7 +58,7 @@ pub fn play(plan: Plan, config: Config, faults: Faults, take rng: random.Rng) ->
       fleet.tick(edit cluster)
       cluster.tick()
       hour.tick_count += 1
-      hour.active_group_ticks += cluster.active.size
+      hour.active_group_ticks += cluster.count_active_groups()
     }
 
     hour.wake_ups = cluster.tally.total_woken() - wake_ups_before
@@ -66,7 +66,7 @@ pub fn play(plan: Plan, config: Config, faults: Faults, take rng: random.Rng) ->
     hours.push(hour)
   }
 
-  cluster.finish()
+  cluster.count_unfinished_waits()
   Outcome {
     tally: cluster.tally,
     hours,

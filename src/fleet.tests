@@ -13,7 +13,7 @@ fn run(edit fleet: Fleet, edit cluster: Cluster, tick_count: Int) {
 fn parked(seed: Int) -> (Fleet, Cluster) {
   var fleet = Fleet.new(config), cluster = Cluster.new(config, Faults {}, random.new(seed))
   run(edit fleet, edit cluster, ticks.per_minute)
-  expect cluster.active.size == 0
+  expect cluster.count_active_groups() == 0
   (fleet, cluster)
 }
 
@@ -22,7 +22,7 @@ test "a write wakes only its own group, and commits within two seconds" (seed: u
   fleet.record(4, :unlock, cluster.now)
   run(edit fleet, edit cluster, 2 * ticks.per_second + 1)
   expect fleet.unconfirmed() == 0 and fleet.latencies.size == 1
-  expect cluster.active.size == 1 and cluster.active.has(4)
+  expect cluster.count_active_groups() == 1 and cluster.census.active.has(4)
   expect cluster.tally.woken(:write) == 1 and cluster.tally.woken(:leader_message) == 2
 }
 
