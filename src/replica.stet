@@ -257,15 +257,16 @@ pub spec fn Replica.is_described_by(self, from: ServerId, sleep: Sleep) -> Bool 
 // The message may have been delayed, so it only counts if it still describes this replica. One
 // that's lost or ignored does no harm: the follower's call for an election wakes the leader.
 pub fn Replica.receive_sleep(edit self, from: ServerId, sleep: Sleep) {
-  // A message from an older term, or from before the latest entry, changes nothing.
-  claim if sleep.term < old @node.term or sleep.log_size < old @node.log.entries.size {
-    identical(self, old self)
-  }
-
   // It's obeyed if it describes this replica, and only then.
   claim if (old self).is_described_by(from, sleep) {
     @mode is :asleep and @leader_wakes == sleep.wakes
   } else {
+    identical(self, old self)
+  }
+
+  // One from an older term, or from before the latest entry, changes nothing. The claim above
+  // covers this, but `is_described_by` mirrors the code, and could share a mistake with it.
+  claim if sleep.term < old @node.term or sleep.log_size < old @node.log.entries.size {
     identical(self, old self)
   }
 

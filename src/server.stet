@@ -1,5 +1,8 @@
 // The rules that each server follows. It holds a replica of many groups, watches the other servers,
 // and decides which of its replicas wake in each tick. It only acts by adding to its outbox.
+//
+// Three calls drive it: `submit`, `receive` and `tick`. To read them without their claims, run
+// `stet doc src/server.stet --code`.
 import random
 import ./cluster_config { Config }
 import ./liveness { Liveness }
@@ -24,6 +27,11 @@ pub type Server {
   // It only has replicas of its own groups, and each has another member to send a sleep message to.
   claim every group, _ in @replicas { group < @config.groups and @config.members(group).has(@id) }
   claim every _, replica in @replicas { not replica.node.peers.is_empty() }
+
+  // It never gains a replica.
+  claim every method {
+    every group, _ in @replicas { (old @replicas).has(group) }
+  }
 
   // No group is left asleep under a suspected leader without being queued.
   claim every other, contact in @liveness.contacts {
@@ -105,6 +113,8 @@ pub fn Server.is_active(self, group: GroupId) -> Bool {
   @replicas.get(group) is some(replica) and replica.mode is not :asleep
 }
 
+// Starting and restarting
+
 pub fn Server.new(id: ServerId, config: Config, edit rng: random.Rng) -> Server {
   claim result.id == id and result.config == config
 
@@ -136,14 +146,19 @@ pub fn Server.restart(edit self) {
   @queue = boot_replicas(edit @replicas, :own_restart)
 }
 
-pub fn Server.take_packets(edit self) -> List<Packet> {
-  claim result == old @out.packets and @out.packets.is_empty()
+fn boot_replicas(edit replicas: Map<GroupId, Replica>, reason: Reason) -> WakeQueue {
+  claim every group, replica in replicas { replica.mode is :unstarted and result.has(group) }
 
-  // Every packet names this server, and its latest boot.
-  claim every packet in result { packet.from == @id and packet.boot == @boot_count() }
+  var queue = WakeQueue.new()
+  for group, edit replica in replicas {
+    replica.restart()
+    queue.add(WakeUp { group, reason, queued_at: 0 })
+  }
 
-  @out.take_packets()
+  queue
 }
+
+// Scooters' writes
 
 pub fn Server.submit(edit self, group: GroupId, write: Write) -> Answer {
   claim every any_group: GroupId { @is_awake(any_group) == (old self).is_awake(any_group) }
@@ -178,123 +193,47 @@ pub fn Server.submit(edit self, group: GroupId, write: Write) -> Answer {
   answer
 }
 
-// Whether the reason for a wake-up is true of the packet that caused it.
-spec fn Server.has_cause(self, wake_up: WakeUp, packet: Packet) -> Bool {
-  replica = @replicas.get(wake_up.group) else return false
-  if wake_up.reason is :leader_restarted {
-    return packet.boot > @liveness.contacts[packet.from].boot and replica.sleeps_under(packet.from)
-  }
+// Packets
 
-  :raft(group, message) = packet.payload else return false
-  group == wake_up.group and match wake_up.reason {
-    :leader_message => message.body is :append(_)
-    :election => message.body is :ask_vote(_)
-    :newer_term => message.term > replica.node.term
-    else => false
-  }
-}
+pub fn Server.take_packets(edit self) -> List<Packet> {
+  claim result == old @out.packets and @out.packets.is_empty()
 
-// Whether the packet has an unlock for that group, among entries that its replica must wake for.
-spec fn Server.must_wake_for_unlock(self, group: GroupId, packet: Packet) -> Bool {
-  packet.payload is :raft(addressed, message)
-    and addressed == group
-    and @replicas.get(group) is some(replica)
-    and replica.must_wake_for(packet.from, message)
-    and message.body is :append(append)
-    and any entry in append.entries { entry.write is some(write) and write.event is :unlock }
+  // Every packet names this server, and its latest boot.
+  claim every packet in result { packet.from == @id and packet.boot == @boot_count() }
+
+  @out.take_packets()
 }
 
 pub fn Server.receive(edit self, packet: Packet) {
-  spec is_current = packet.boot >= old @liveness.contacts[packet.from].boot
-
-  claim every group: GroupId {
-    if @is_awake(group) { (old self).is_awake(group) }
-  }
-
-  claim every group: GroupId {
-    @is_active(group) == (old self).is_active(group) or packet.is_sleep_for(group)
-  }
-
-  // A Raft message only reaches its own group's replica, just as it came, under its real sender.
+  // Delivery. A message only reaches its own group's replica, as it came, under its real sender.
   claim before Replica.receive(replica, from, message, _) {
     from == packet.from and packet.payload == :raft(replica.node.group, message)
   }
 
-  // So does a sleep message.
   claim before Replica.receive_sleep(replica, from, sleep) {
     from == packet.from and packet.payload == :sleep(replica.node.group, sleep)
   }
 
-  // A delayed sleep message can't silence a newer term, even one that's only been heard of.
-  claim if packet.payload is :sleep(_, sleep) {
-    every group, was in old @replicas {
-      if was.has_heard_of(sleep.term + 1) { identical(@replicas[group], was) }
-    }
+  // Liveness
+  claim @hears_only_the_sender(old self, packet)
+  claim @queues_groups_of_restarted_sender(old self, packet)
+
+  // Falling asleep
+  claim @sleeps_just_as_told(old self, packet)
+  claim @silences_no_newer_term(old self, packet)
+
+  // `sleeps_just_as_told` covers this, but the proof of the cluster's census needs it in this form.
+  claim every group: GroupId {
+    @is_active(group) == (old self).is_active(group) or packet.is_sleep_for(group)
   }
 
-  // A packet only puts a replica to sleep if it's a sleep message for that group, from the sender's
-  // latest known boot, and describes the replica. Any other sleep message leaves it as it was.
-  claim every group, was in old @replicas {
-    if packet.payload is :sleep(addressed, sleep) {
-      if is_current and addressed == group and was.is_described_by(packet.from, sleep) {
-        @replicas[group].mode is :asleep
-      } else {
-        identical(@replicas[group], was)
-      }
-    } else {
-      @replicas[group].mode == was.mode
-    }
-  }
-
-  // A packet ends the silence of its sender alone, and only if it isn't from an earlier boot.
-  claim every other, contact in @liveness.contacts {
-    if other == packet.from and is_current {
-      contact.silent_ticks == 0 and contact.boot == packet.boot
-    } else {
-      contact == (old @liveness.contacts)[other]
-    }
-  }
-
-  // News of a restart queues every group that was asleep under that server.
-  claim if packet.boot > old @liveness.contacts[packet.from].boot {
-    has_queued_groups_of(old @replicas, @queue, packet.from)
-  }
-
-  // A Raft message's term is always heard.
-  claim if is_current and packet.payload is :raft(group, message) {
-    @replicas.get(group) is some(replica) and replica.has_heard_of(message.term)
-  }
-
-  // A message from a newer term queues its group, if that isn't awake.
-  claim if packet.payload is :raft(group, message) and (old @replicas).get(group) is some(replica) {
-    if is_current and replica.mode is not :awake and message.term > replica.node.term {
-      @queue.has(group)
-    }
-  }
-
-  // An append from before a follower's sleep is neither held nor answered. Nor does it queue
-  // anything, unless it's also news of a restart.
-  claim if packet.payload is :raft(group, message) and (old @replicas).get(group) is some(was) {
-    if was.slept_after(packet.from, message) {
-      identical(@replicas[group], was)
-        and @out == old @out
-        and (packet.boot > old @liveness.contacts[packet.from].boot or @queue == old @queue)
-    }
-  }
-
-  // A follower never sleeps through an append from a leader that has woken since.
-  claim if packet.payload is :raft(group, message) and (old @replicas).get(group) is some(was) {
-    if is_current and was.slept_before(packet.from, message) { @queue.has(group) }
-  }
-
+  // Waking
+  claim @heeds_every_term(old self, packet)
+  claim @sleeps_through_just_late_appends(old self, packet)
   claim before WakeQueue.add(_, wake_up) { (old self).has_cause(wake_up, packet) }
 
-  // An unlock among a leader's entries hurries its group, unless they're late. Nothing else does.
-  claim every group: GroupId {
-    is_reached =
-      @config.unlocks_first and is_current and (old self).must_wake_for_unlock(group, packet)
-    @queue.hurried.has(group) == ((old @queue.hurried).has(group) or is_reached)
-  }
+  // Hurrying
+  claim @hurries_just_for_unlocks(old self, packet)
 
   match @liveness.hear(packet.from, packet.boot) {
     :earlier_boot => return
@@ -325,6 +264,127 @@ fn reason_to_wake(body: Body) -> Reason {
     :vote(_) | :accepted(_) | :refused(_) | :outdated => :newer_term  // No other answer is held.
   }
 }
+
+// The claims of `receive`, in the same order. `earlier` is the server before it got the packet.
+
+// Whether the packet is from its sender's latest known boot, or a newer one.
+spec fn Server.is_current(self, packet: Packet) -> Bool {
+  packet.boot >= @liveness.contacts[packet.from].boot
+}
+
+spec fn Server.is_news_of_restart(self, packet: Packet) -> Bool {
+  packet.boot > @liveness.contacts[packet.from].boot
+}
+
+// A packet ends the silence of its sender alone, and only if it isn't from an earlier boot.
+spec fn Server.hears_only_the_sender(self, earlier: Server, packet: Packet) -> Bool {
+  every other, contact in @liveness.contacts {
+    if other == packet.from and earlier.is_current(packet) {
+      contact.silent_ticks == 0 and contact.boot == packet.boot
+    } else {
+      contact == earlier.liveness.contacts[other]
+    }
+  }
+}
+
+// News of a restart queues every group that was asleep under that server.
+spec fn Server.queues_groups_of_restarted_sender(self, earlier: Server, packet: Packet) -> Bool {
+  not earlier.is_news_of_restart(packet)
+    or has_queued_groups_of(earlier.replicas, @queue, packet.from)
+}
+
+// A packet wakes no replica. It only puts one to sleep if it's a current sleep message for that
+// group, and describes the replica. Any other sleep message leaves it as it was.
+spec fn Server.sleeps_just_as_told(self, earlier: Server, packet: Packet) -> Bool {
+  every group, was in earlier.replicas {
+    if packet.payload is :sleep(addressed, sleep) {
+      if earlier.is_current(packet)
+          and addressed == group
+          and was.is_described_by(packet.from, sleep) {
+        @replicas[group].mode is :asleep
+      } else {
+        identical(@replicas[group], was)
+      }
+    } else {
+      @replicas[group].mode == was.mode
+    }
+  }
+}
+
+// A delayed sleep message can't silence a newer term, even one that's only been heard of. The claim
+// above covers this, but it's SPEC.md's promise, and so mustn't rest on `is_described_by`.
+spec fn Server.silences_no_newer_term(self, earlier: Server, packet: Packet) -> Bool {
+  :sleep(_, sleep) = packet.payload else return true
+  every group, was in earlier.replicas {
+    if was.has_heard_of(sleep.term + 1) { identical(@replicas[group], was) }
+  }
+}
+
+// A current Raft message's term is always heard, and a newer one queues a replica that isn't awake.
+spec fn Server.heeds_every_term(self, earlier: Server, packet: Packet) -> Bool {
+  :raft(group, message) = packet.payload else return true
+  if not earlier.is_current(packet) { return true }
+  must_wake = earlier.replicas.get(group) is some(was)
+    and was.mode is not :awake
+    and message.term > was.node.term
+  @replicas.get(group) is some(replica)
+    and replica.has_heard_of(message.term)
+    and (@queue.has(group) or not must_wake)
+}
+
+// An append from before a follower's sleep is neither held nor answered. Nor does it queue
+// anything, unless it's also news of a restart. One from a leader that has woken since queues it.
+spec fn Server.sleeps_through_just_late_appends(self, earlier: Server, packet: Packet) -> Bool {
+  :raft(group, message) = packet.payload else return true
+  was = earlier.replicas.get(group) else return true
+  if was.slept_after(packet.from, message) {
+    identical(@replicas[group], was)
+      and @out == earlier.out
+      and (earlier.is_news_of_restart(packet) or @queue == earlier.queue)
+  } else if earlier.is_current(packet) and was.slept_before(packet.from, message) {
+    @queue.has(group)
+  } else {
+    true
+  }
+}
+
+// Whether the reason for a wake-up is true of the packet that caused it.
+spec fn Server.has_cause(self, wake_up: WakeUp, packet: Packet) -> Bool {
+  replica = @replicas.get(wake_up.group) else return false
+  if wake_up.reason is :leader_restarted {
+    return @is_news_of_restart(packet) and replica.sleeps_under(packet.from)
+  }
+
+  :raft(group, message) = packet.payload else return false
+  group == wake_up.group and match wake_up.reason {
+    :leader_message => message.body is :append(_)
+    :election => message.body is :ask_vote(_)
+    :newer_term => message.term > replica.node.term
+    else => false
+  }
+}
+
+// An unlock among a leader's entries hurries its group, unless they're late. Nothing else does.
+spec fn Server.hurries_just_for_unlocks(self, earlier: Server, packet: Packet) -> Bool {
+  every group: GroupId {
+    is_reached = @config.unlocks_first
+      and earlier.is_current(packet)
+      and earlier.must_wake_for_unlock(group, packet)
+    @queue.hurried.has(group) == (earlier.queue.hurried.has(group) or is_reached)
+  }
+}
+
+// Whether the packet has an unlock for that group, among entries that its replica must wake for.
+spec fn Server.must_wake_for_unlock(self, group: GroupId, packet: Packet) -> Bool {
+  packet.payload is :raft(addressed, message)
+    and addressed == group
+    and @replicas.get(group) is some(replica)
+    and replica.must_wake_for(packet.from, message)
+    and message.body is :append(append)
+    and any entry in append.entries { entry.write is some(write) and write.event is :unlock }
+}
+
+// Ticks
 
 // Returns the wake-ups that it made. Nothing else ever wakes a replica.
 pub fn Server.tick(edit self) -> List<WakeUp> {
@@ -392,18 +452,6 @@ pub fn Server.tick(edit self) -> List<WakeUp> {
   woken = @wake_next()
   @uptime += 1
   woken
-}
-
-fn boot_replicas(edit replicas: Map<GroupId, Replica>, reason: Reason) -> WakeQueue {
-  claim every group, replica in replicas { replica.mode is :unstarted and result.has(group) }
-
-  var queue = WakeQueue.new()
-  for group, edit replica in replicas {
-    replica.restart()
-    queue.add(WakeUp { group, reason, queued_at: 0 })
-  }
-
-  queue
 }
 
 fn Server.watch_other_servers(edit self) {
