@@ -3,9 +3,10 @@
 import random
 import ./cluster { Cluster, Failure }
 import ./cluster_config { Config }
-import ./day_file { Bounds }
+import ./day_file
 import ./fleet { Fleet }
 import ./network { Faults }
+import ./plan { Bounds }
 import ./replica { Replica }
 import ./ticks
 import ./times

@@ -1,12 +1,9 @@
 // A day as text, with a line such as `ride 17 08:00:00 08:12:30.4` for each ride or outage.
-import ./plan { Outage, Plan, Span }
+import ./plan { Bounds, Outage, Plan, Span }
 import ./times
 
 type Kind = ride | crash | partition
 data Item { kind: Kind, span: Span }
-
-// What the options allow.
-pub data Bounds { length: Size, scooters: Size, servers: Size }
 
 pub table Problem | message: LogLine {
   lone_cr         | "a carriage return (CR) must have a line feed (LF) right after it"
@@ -33,9 +30,9 @@ pub Refusal is Shown {
 
 const blanks = ascii_set(" \t")
 
-spec fn Bounds.admit(self, item: Item) -> Bool {
-  item.span.start < item.span.end
-    and item.span.who < if item.kind is :ride { @scooters } else { @servers }
+spec fn Item.is_within(self, bounds: Bounds) -> Bool {
+  @span.start < @span.end
+    and @span.who < if @kind is :ride { bounds.scooters } else { bounds.servers }
 }
 
 pub fn parse(contents: [u8], bounds: Bounds) -> Plan {
@@ -53,7 +50,7 @@ pub fn parse(contents: [u8], bounds: Bounds) -> Plan {
   var items = List<Item>(), line_numbers = List<Size>()
   text = contents.replace("\r\n", "\n")
   for index, line in text.split('\n').list() {
-    invariant every item in items { bounds.admit(item) }
+    invariant every item in items { item.is_within(bounds) }
 
     // This comes before the comment is dropped, or that could take other lines with it.
     if line.has('\r') { fail Refusal.bad_line(index + 1, :lone_cr) }
@@ -82,7 +79,7 @@ pub fn parse(contents: [u8], bounds: Bounds) -> Plan {
 }
 
 fn parse_item(words: [[u8]], bounds: Bounds) -> Item {
-  claim if succeeds { bounds.admit(result) }
+  claim if succeeds { result.is_within(bounds) }
 
   [kind_word, who_word, start_word, end_word] = words else fail Problem.wrong_shape
   kind = Kind.from_name(kind_word.utf8_lossy()) else fail Problem.unknown_kind

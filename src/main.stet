@@ -5,10 +5,10 @@ import random
 import ./cluster { Cluster }
 import ./cluster_config { Config }
 import ./day
-import ./day_file { Bounds, Refusal }
+import ./day_file { Refusal }
 import ./log { Log }
 import ./network { Faults, Percent }
-import ./plan { Demand, Plan }
+import ./plan { Bounds, Demand, Plan }
 import ./raft { Node }
 import ./replica { Replica }
 import ./report
@@ -71,8 +71,7 @@ data Options {
 Options is cli.Cli
 
 spec fn Options.asks_for(self, demand: Demand) -> Bool {
-  demand.length == @length.seconds() * ticks.per_second
-    and (demand.scooters, demand.servers) == (@scooters, @servers)
+  @allows(demand.bounds)
     and demand.rides == (@rides else 1500)
     and demand.crashes == (@crashes else 6)
     and demand.partitions == (@partitions else 2)
@@ -191,15 +190,11 @@ fn read_or_draw_day(options: Options) -> Plan {
   }
 
   length = options.length.seconds() * ticks.per_second
-  if options.day is some(file) {
-    bounds = Bounds { length, scooters: options.scooters, servers: options.servers }
-    return day_file.parse(io.read(file.path()), bounds)
-  }
+  bounds = Bounds { length, scooters: options.scooters, servers: options.servers }
+  if options.day is some(file) { return day_file.parse(io.read(file.path()), bounds) }
 
   demand = Demand {
-    length,
-    scooters: options.scooters,
-    servers: options.servers,
+    bounds,
     rides: options.rides else default_rides,
     crashes: options.crashes else default_crashes,
     partitions: options.partitions else default_partitions,

@@ -52,7 +52,8 @@ table OneFault | arguments: Str                  | faults: Faults {
 test "the report is of the day that the options describe" with scenarios {
   fault = each(OneFault.all)
   config = Config { servers: 5, groups: 6, replicas: 4, wake_limit: 2 }
-  demand = Demand { length: 600, scooters: 6, servers: 5, rides: 3, crashes: 1, partitions: 0 }
+  bounds = Bounds { length: 600, scooters: 6, servers: 5 }
+  demand = Demand { bounds, rides: 3, crashes: 1, partitions: 0 }
   var rng = random.new(7)
   today = Plan.draw(demand, edit rng)
   outcome = day.play(today, config, fault.faults, random.new(7))

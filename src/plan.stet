@@ -5,14 +5,12 @@ import ./cluster { Failure }
 import ./ticks
 import ./wire { Event, GroupId, ServerId }
 
-pub data Demand {
-  length: Size,
-  scooters: Size,
-  servers: Size,
-  rides: Size,
-  crashes: Size,
-  partitions: Size,
-} where length >= 1
+// How many ticks a day lasts, and how many scooters and servers it may name.
+pub data Bounds { length: Size, scooters: Size, servers: Size }
+
+// How much to draw.
+pub data Demand { bounds: Bounds, rides: Size, crashes: Size, partitions: Size }
+  where bounds.length >= 1
 
 // A scooter's ride or a server's outage. The end may be after the end of the run.
 pub data Span { who: Size, start: Size, end: Size }
@@ -25,11 +23,11 @@ pub data Step { at: Size, action: Action }
 pub data Plan { length: Size, rides: List<Span>, outages: List<Outage> }
 
 // The relative number of rides that begin in each hour, from midnight.
-const rides_by_hour = [
+const weight_by_hour = [
   2, 1, 1, 1, 1, 2, 5, 12, 18, 10, 7, 8, 11, 10, 8, 9, 13, 20, 17, 12, 9, 7, 5, 3,
 ]
 
-const busiest_hour = 20
+const peak_weight = weight_by_hour.max() else panic("a day has hours")
 
 const shortest_ride = 3 * ticks.per_minute
 const longest_ride = 25 * ticks.per_minute
@@ -53,18 +51,19 @@ pub fn Plan.new(length: Size, rides: [Span], outages: [Outage]) -> Plan {
 
 // A ride is left out if every scooter is taken, and an outage if every server already has one.
 pub fn Plan.draw(demand: Demand, edit rng: random.Rng) -> Plan {
+  bounds = demand.bounds
   var ride_starts = List<Size>()
-  for _ in 0..demand.rides { ride_starts.push(draw_ride_start(demand.length, edit rng)) }
-  var rides = List<Span>(), scooters = Pool.new(demand.scooters)
+  for _ in 0..demand.rides { ride_starts.push(draw_ride_start(bounds.length, edit rng)) }
+  var rides = List<Span>(), scooters = Pool.new(bounds.scooters)
   for start in ride_starts.sorted() {
     length = rng.between(shortest_ride, longest_ride)
     if scooters.book(start, length, edit rng) is some(ride) { rides.push(ride) }
   }
 
   var failures = List<(Size, Failure)>()
-  for _ in 0..demand.crashes { failures.push((rng.below(demand.length), :crash)) }
-  for _ in 0..demand.partitions { failures.push((rng.below(demand.length), :partition)) }
-  var outages = List<Outage>(), servers = Pool.new(demand.servers)
+  for _ in 0..demand.crashes { failures.push((rng.below(bounds.length), :crash)) }
+  for _ in 0..demand.partitions { failures.push((rng.below(bounds.length), :partition)) }
+  var outages = List<Outage>(), servers = Pool.new(bounds.servers)
   for (start, failure) in failures.sorted_by(pair => pair.0) {
     // One in three is too short to be suspected.
     longest = if rng.below(3) == 0 { longest_blip } else { longest_outage }
@@ -73,7 +72,7 @@ pub fn Plan.draw(demand: Demand, edit rng: random.Rng) -> Plan {
     outages.push(Outage { failure, span })
   }
 
-  Plan.new(demand.length, rides, outages)
+  Plan.new(bounds.length, rides, outages)
 }
 
 // Everything that happens before the run ends, in order.
@@ -103,7 +102,7 @@ pub fn Plan.steps(self) -> List<Step> {
 fn draw_ride_start(length: Size, edit rng: random.Rng) -> Size {
   loop {
     start = rng.below(length)
-    if rng.below(busiest_hour) < rides_by_hour[start / ticks.per_hour % 24] { return start }
+    if rng.below(peak_weight) < weight_by_hour[start / ticks.per_hour % 24] { return start }
   }
 }
 

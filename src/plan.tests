@@ -1,7 +1,5 @@
 const day = Demand {
-  length: 24 * ticks.per_hour,
-  scooters: 300,
-  servers: 5,
+  bounds: Bounds { length: 24 * ticks.per_hour, scooters: 300, servers: 5 },
   rides: 1000,
   crashes: 6,
   partitions: 2,
@@ -28,7 +26,8 @@ test "a day has what was asked for, with rush hours, and is the same for the sam
 }
 
 test "rides peak at 08:00 and 17:00, on the second day too" {
-  plan = drawn(Demand { ..day, length: 48 * ticks.per_hour, rides: 10_000 }, 1)
+  bounds = Bounds { ..day.bounds, length: 48 * ticks.per_hour }
+  plan = drawn(Demand { ..day, bounds, rides: 10_000 }, 1)
   hours = plan.rides.map(ride => ride.start / ticks.per_hour)
   counts = List.filled_by(48, hour => hours.count(start => start == hour))
   for today in counts.chunks(24) {
@@ -37,7 +36,8 @@ test "rides peak at 08:00 and 17:00, on the second day too" {
 }
 
 test "nothing is booked twice, even when demand can't be met" (seed: u32) {
-  crowded = Demand { ..day, length: ticks.per_hour, scooters: 3, rides: 100, crashes: 100 }
+  bounds = Bounds { ..day.bounds, length: ticks.per_hour, scooters: 3 }
+  crowded = Demand { ..day, bounds, rides: 100, crashes: 100 }
   plan = drawn(crowded, seed)
   expect 3 <= plan.rides.size < 100 and never_overlap(plan.rides)
   expect never_overlap(plan.outages.map(outage => outage.span))
