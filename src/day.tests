@@ -1,20 +1,13 @@
-import ./cluster { Failure }
-import ./plan { Outage, Span }
+import ./plan { Kind, Span }
 import ./wire { ServerId }
 
 const config = Config { servers: 3, groups: 4, wake_limit: 2 }
 
 // One ride of 5 minutes, with a crash in the middle of it, and then an hour with nothing to do.
-const quiet_plan = Plan {
-  length: 70 * ticks.per_minute,
-  rides: [Span { who: 1, start: 2 * ticks.per_minute, end: 7 * ticks.per_minute }],
-  outages: [
-    Outage {
-      failure: :crash,
-      span: Span { who: 0, start: 3 * ticks.per_minute, end: 4 * ticks.per_minute },
-    },
-  ],
-}
+const quiet_plan = Plan.new(70 * ticks.per_minute, [
+  Span { kind: :ride, who: 1, start: 2 * ticks.per_minute, end: 7 * ticks.per_minute },
+  Span { kind: :outage(:crash), who: 0, start: 3 * ticks.per_minute, end: 4 * ticks.per_minute },
+])
 
 test "a plan's writes all commit, and its idle time costs only liveness signals" {
   outcome = play(quiet_plan, config, Faults {}, random.new(1))
@@ -40,7 +33,7 @@ test "on any network, only sleep is charged for liveness signals" (seed: u32, fa
   servers = 3 + rng.below(6)
   seconds = 1 + rng.below(90)
   drawn = Config { ..config, servers, may_sleep: each(true, false) }
-  plan = Plan { length: seconds * ticks.per_second, rides: [], outages: [] }
+  plan = Plan.new(seconds * ticks.per_second, [])
   signals = play(plan, drawn, faults, rng).tally.sent(:liveness)
 
   // With sleep, every pair of servers keeps them up, even if the two share no group.
@@ -49,28 +42,26 @@ test "on any network, only sleep is charged for liveness signals" (seed: u32, fa
 
 // One scooter's rides or one server's outages. They may start at midnight, last one tick, follow
 // each other at once or outlast the run.
-fn draw_spans(who: Size, length: Size, edit rng: random.Rng) -> List<Span> {
+fn draw_spans(kind: Kind, who: Size, length: Size, edit rng: random.Rng) -> List<Span> {
   var spans = List<Span>()
   var end: Size = 0
   while end < length {
     start = if rng.chance(0.3) { end } else { end + rng.below(length) }
     end = start + 1 + rng.below(if rng.chance(0.5) { ticks.per_second } else { 2 * ticks.idle })
-    spans.push(Span { who, start, end })
+    spans.push(Span { kind, who, start, end })
   }
 
   spans
 }
 
 fn draw_plan(drawn: Config, length: Size, edit rng: random.Rng) -> Plan {
-  var rides = List<Span>(), outages = List<Outage>()
-  for scooter in 0..drawn.groups { rides += draw_spans(scooter, length, edit rng) }
-  for failure in Failure.all {
-    for id in 0..drawn.servers {
-      outages += draw_spans(id, length, edit rng).map(span => Outage { failure, span })
-    }
+  var spans = List<Span>()
+  for kind in [Kind.ride, :outage(:crash), :outage(:partition)] {
+    count = if kind is :ride { drawn.groups } else { drawn.servers }
+    for who in 0..count { spans += draw_spans(kind, who, length, edit rng) }
   }
 
-  Plan.new(length, rides, outages)
+  Plan.new(length, spans)
 }
 
 // Plays the same day as `play`, but measures nothing, and shows the cluster at the end of each

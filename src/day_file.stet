@@ -1,9 +1,6 @@
 // A day as text, with a line such as `ride 17 08:00:00 08:12:30.4` for each ride or outage.
-import ./plan { Bounds, Outage, Plan, Span }
+import ./plan { Bounds, Kind, Plan, Span }
 import ./times
-
-type Kind = ride | crash | partition
-data Item { kind: Kind, span: Span }
 
 pub table Problem | message: LogLine {
   lone_cr         | "a carriage return (CR) must have a line feed (LF) right after it"
@@ -30,59 +27,44 @@ pub Refusal is Shown {
 
 const blanks = ascii_set(" \t")
 
-spec fn Item.is_within(self, bounds: Bounds) -> Bool {
-  @span.start < @span.end
-    and @span.who < if @kind is :ride { bounds.scooters } else { bounds.servers }
+spec fn is_allowed(span: Span, bounds: Bounds) -> Bool {
+  span.start < span.end
+    and span.who < if span.kind is :ride { bounds.scooters } else { bounds.servers }
 }
 
 pub fn parse(contents: [u8], bounds: Bounds) -> Plan {
   // No accepted file names a scooter or server that isn't there, or ends anything before it starts.
   claim if succeeds {
-    every ride in result.rides { ride.who < bounds.scooters and ride.start < ride.end }
+    every span in result.spans { is_allowed(span, bounds) }
   }
 
-  claim if succeeds {
-    every outage in result.outages {
-      outage.span.who < bounds.servers and outage.span.start < outage.span.end
-    }
-  }
-
-  var items = List<Item>(), line_numbers = List<Size>()
+  var spans = List<Span>(), line_numbers = List<Size>()
   text = contents.replace("\r\n", "\n")
   for index, line in text.split('\n').list() {
-    invariant every item in items { item.is_within(bounds) }
+    invariant every span in spans { is_allowed(span, bounds) }
 
     // This comes before the comment is dropped, or that could take other lines with it.
     if line.has('\r') { fail Refusal.bad_line(index + 1, :lone_cr) }
 
     words = line.cut('#').0.split_in(blanks).filter(word => not word.is_empty())
     if words.is_empty() { continue }
-    item = parse_item(words, bounds) catch problem { fail Refusal.bad_line(index + 1, problem) }
-    items.push(item)
+    span = parse_span(words, bounds) catch problem { fail Refusal.bad_line(index + 1, problem) }
+    spans.push(span)
     line_numbers.push(index + 1)
   }
 
-  if find_overlap(items) is some((first, second)) {
+  if find_overlap(spans) is some((first, second)) {
     fail Refusal.overlap(line_numbers[first], line_numbers[second])
   }
 
-  var rides = List<Span>(), outages = List<Outage>()
-  for item in items {
-    match item.kind {
-      :ride => rides.push(item.span)
-      :crash => outages.push(Outage { failure: :crash, span: item.span })
-      :partition => outages.push(Outage { failure: :partition, span: item.span })
-    }
-  }
-
-  Plan.new(bounds.length, rides, outages)
+  Plan.new(bounds.length, spans)
 }
 
-fn parse_item(words: [[u8]], bounds: Bounds) -> Item {
-  claim if succeeds { result.is_within(bounds) }
+fn parse_span(words: [[u8]], bounds: Bounds) -> Span {
+  claim if succeeds { is_allowed(result, bounds) }
 
   [kind_word, who_word, start_word, end_word] = words else fail Problem.wrong_shape
-  kind = Kind.from_name(kind_word.utf8_lossy()) else fail Problem.unknown_kind
+  kind = Kind.from_word(kind_word.utf8_lossy()) else fail Problem.unknown_kind
   who = if kind is :ride {
     who_word.parse_digits_max(10, bounds.scooters - 1) else fail Problem.no_such_scooter
   } else {
@@ -92,65 +74,49 @@ fn parse_item(words: [[u8]], bounds: Bounds) -> Item {
   start = times.parse(start_word) else fail Problem.bad_start
   end = times.parse(end_word) else fail Problem.bad_end
   if end <= start { fail Problem.ends_too_soon }
-  Item { kind, span: Span { who, start, end } }
+  Span { kind, who, start, end }
 }
 
-// Returns the positions of two items that overlap, if any do.
-fn find_overlap(items: [Item]) -> (Size, Size)? {
-  proved require every item in items { item.span.start < item.span.end }
+// This decides which overlap a refusal names. It isn't the order in which a day is listed.
+table search_rank(kind: Kind) -> Int {
+  :ride               => 0
+  :outage(:crash)     => 1
+  :outage(:partition) => 2
+}
+
+// Returns the positions of two spans that overlap, if any do. Of several pairs, it's the first by
+// kind, then number, then start.
+fn find_overlap(spans: [Span]) -> (Size, Size)? {
+  proved require every span in spans { span.start < span.end }
   claim if result is none {
-    every at, item in items {
-      every other in 0..at { not items[other].overlaps(item) }
+    every at, span in spans {
+      every other in 0..at { not spans[other].overlaps(span) }
     }
   }
 
   claim if result is some((first, second)) {
-    first != second and items[first].overlaps(items[second])
+    first != second and spans[first].overlaps(spans[second])
   }
 
   // In this order, if any two overlap then two neighbors do.
-  var order = List.filled_by(items.size, at => Size(at))
-  order.sort_by(at => (Int(items[at].kind), items[at].span.who, items[at].span.start))
+  var order = List.filled_by(spans.size, at => Size(at))
+  order.sort_by(at => (search_rank(spans[at].kind), spans[at].who, spans[at].start))
   for rank in 1..order.size {
     invariant every high in 0..min(rank, order.size) {
-      every low in 0..high { not items[order[low]].overlaps(items[order[high]]) }
+      every low in 0..high { not spans[order[low]].overlaps(spans[order[high]]) }
     }
 
     (earlier, later) = (order[rank - 1], order[rank])
-    if items[earlier].overlaps(items[later]) { return (earlier, later) }
+    if spans[earlier].overlaps(spans[later]) { return (earlier, later) }
   }
 
   none
 }
 
-fn Item.overlaps(self, other: Item) -> Bool {
-  claim if @span.start < @span.end and other.span.start < other.span.end {
-    share_a_tick = max(@span.start, other.span.start) < min(@span.end, other.span.end)
-    result == (share_a_tick and (@kind, @span.who) == (other.kind, other.span.who))
-  }
-
-  @kind == other.kind
-    and @span.who == other.span.who
-    and @span.start < other.span.end
-    and other.span.start < @span.end
-}
-
 pub fn print(plan: Plan) -> Text {
-  var items = plan.rides.map(span => Item { kind: :ride, span })
-  for outage in plan.outages {
-    kind: Kind = match outage.failure {
-      :crash => :crash
-      :partition => :partition
-    }
-
-    items.push(Item { kind, span: outage.span })
-  }
-
-  items.sort_by(item => (item.span.start, item.kind.name, item.span.who))
   var text = ""
-  for item in items {
-    span = item.span
-    text.add("{item.kind.name} {span.who} {times.exact(span.start)} {times.exact(span.end)}\n")
+  for span in plan.spans {
+    text.add("{span.kind.word()} {span.who} {times.exact(span.start)} {times.exact(span.end)}\n")
   }
 
   text

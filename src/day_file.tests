@@ -3,18 +3,15 @@ import random
 const bounds = Bounds { length: 10, scooters: 3, servers: 2 }
 
 test "lines are printed by start, then kind, then number, and their ends aren't cut" {
-  rides = [
-    Span { who: 10, start: 5, end: 6 },
-    Span { who: 9, start: 5, end: 1_800_000 },
-    Span { who: 11, start: 4, end: 9 },
+  spans = [
+    Span { kind: :ride, who: 10, start: 5, end: 6 },
+    Span { kind: :ride, who: 9, start: 5, end: 1_800_000 },
+    Span { kind: :ride, who: 11, start: 4, end: 9 },
+    Span { kind: :outage(:partition), who: 0, start: 5, end: 7 },
+    Span { kind: :outage(:crash), who: 12, start: 5, end: 8 },
   ]
 
-  outages = [
-    Outage { failure: :partition, span: Span { who: 0, start: 5, end: 7 } },
-    Outage { failure: :crash, span: Span { who: 12, start: 5, end: 8 } },
-  ]
-
-  expect print(Plan.new(10, rides, outages)).lines() == [
+  expect print(Plan.new(10, spans)).lines() == [
     "ride 11 00:00:00.8 00:00:01.8",
     "crash 12 00:00:01.0 00:00:01.6",
     "partition 0 00:00:01.0 00:00:01.4",
@@ -25,15 +22,16 @@ test "lines are printed by start, then kind, then number, and their ends aren't 
 
 test "comments, blank lines, tabs, leading zeros and CRLF are all accepted" {
   text = "# Friday\r\n \t\r\n\tride\t002  00:00:01 000:00:03.2# late\r\ncrash 1 00:00:00 00:00:01 "
-  expect parse(text, bounds) == Plan {
-    length: 10,
-    rides: [Span { who: 2, start: 5, end: 16 }],
-    outages: [Outage { failure: :crash, span: Span { who: 1, start: 0, end: 5 } }],
-  }
+  read = parse(text, bounds)
+  expect read.length == 10
+  expect read.spans == [
+    Span { kind: :outage(:crash), who: 1, start: 0, end: 5 },
+    Span { kind: :ride, who: 2, start: 5, end: 16 },
+  ]
 }
 
 test "an empty file is a quiet day, and so is a comment that isn't UTF-8" {
-  quiet = Plan { length: 10, rides: [], outages: [] }
+  quiet = Plan.new(10, [])
   expect parse("", bounds) == quiet and parse(['#', 0xe9, 0], bounds) == quiet
 }
 
@@ -70,11 +68,14 @@ test "an overlap of crashes is named ahead of one of partitions" {
   expect parse(partition.repeat(2) + crash.repeat(2), bounds) fails :overlap(3, 4)
 }
 
+// The first word of a line.
+type Word = ride | crash | partition
+
 // These are few and close together, so that they often touch, overlap or start too late.
 type Who = Int where 0 <= it < 2
 type Start = Int where 0 <= it < 12
 type Ticks = Int where 1 <= it <= 6
-data Sample { kind: Kind, who: Who, start: Start, length: Ticks }
+data Sample { kind: Word, who: Who, start: Start, length: Ticks }
 
 fn Sample.line(self) -> Text {
   "{@kind.name} {@who} {times.exact(@start)} {times.exact(@start + @length)}\n"
@@ -117,7 +118,7 @@ table LineEnd | text: Str | has_lone_cr: Bool {
 }
 
 // A line as its author sees it. One with no kind is blank, apart from any comment.
-data Written { kind: Kind?, has_comment: Bool, end: LineEnd }
+data Written { kind: Word?, has_comment: Bool, end: LineEnd }
 
 test "however lines end, every ride and outage is read, or the first lone CR is named" (
   lines: List<Written>,

@@ -3,7 +3,7 @@ import unicode
 import ./cluster_config { Config }
 import ./day { Hour, Outcome }
 import ./fleet { Unlock }
-import ./plan { Outage, Plan }
+import ./plan { Plan, Span }
 import ./tally { Tally, Traffic }
 import ./ticks
 import ./times
@@ -15,17 +15,18 @@ const listed_unlocks = 5
 // `baseline` is the same day with no sleep, if that was run.
 pub fn render(plan: Plan, config: Config, outcome: Outcome, baseline: Outcome?) -> Text {
   var sections: List<Text> = [heading(plan, config), timeline(outcome.hours, config.groups)]
-  if not plan.outages.is_empty() { sections.push(outages(plan.outages)) }
+  all_outages = plan.outages()
+  if not all_outages.is_empty() { sections.push(outages(all_outages)) }
   sections.push(wake_ups(outcome.tally, config))
   sections.push(messages(outcome.tally, baseline?.tally))
   sections.push(writes(outcome, baseline))
-  if not plan.rides.is_empty() { sections.push(unlocks(outcome.unlocks, baseline?.unlocks)) }
+  if plan.ride_count() > 0 { sections.push(unlocks(outcome.unlocks, baseline?.unlocks)) }
   sections.join("\n")
 }
 
 fn heading(plan: Plan, config: Config) -> Text {
   scooters = config.groups.with_noun("scooter", "scooters")
-  rides = plan.rides.size.with_noun("ride", "rides")
+  rides = plan.ride_count().with_noun("ride", "rides")
   "Simulated {times.clock(plan.length)} with {scooters} and {rides}, "
     + "on {config.servers} servers with {config.replicas} replicas of each log.\n"
 }
@@ -44,12 +45,11 @@ fn timeline(hours: [Hour], groups: Int) -> Text {
   unicode.format_table(rows, [:left, :left, :right, :right, :right])
 }
 
-fn outages(all: [Outage]) -> Text {
+fn outages(all: [Span]) -> Text {
   var rows: List<List<Text>> = [["Outage", "Server", "At", "For"]]
-  for outage in all {
-    span = outage.span
+  for span in all {
     rows.push([
-      outage.failure.name,
+      span.kind.word(),
       "{span.who}",
       times.clock(span.start),
       seconds(span.end - span.start),

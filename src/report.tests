@@ -36,7 +36,7 @@ test "each figure comes from its own setting, hour and run" {
   }
 
   awake = Outcome { tally: tally_of(4), hours: [], latencies: [5], unconfirmed: 6, damaged_log: 2 }
-  plan = Plan { length: 2 * ticks.per_hour, rides: [], outages: [] }
+  plan = Plan.new(2 * ticks.per_hour, [])
   lines = rows_of(render(plan, config, asleep, awake))
   expect lines[0].ends_with("4 scooters and 0 rides, on 5 servers with 3 replicas of each log.")
   expect lines.has("00:00 ######################### 100.0% 6 70")
