@@ -6,8 +6,9 @@ import ./cluster_config { Config }
 import ./day_file
 import ./fleet { Fleet }
 import ./network { Faults }
-import ./plan { Bounds }
+import ./plan { Bounds, Span }
 import ./replica { Replica }
+import ./rough_days { Spacing, draw_pause, draw_spans }
 import ./ticks
 import ./times
 import ./wire { Entry, GroupId, Packet, ServerId, Term }
@@ -173,12 +174,6 @@ fn World.disturb(edit self, edit rng: random.Rng) {
   }
 }
 
-// Short pauses make events collide, and long ones leave time to fall asleep.
-fn draw_pause(edit rng: random.Rng) -> Size {
-  longest = if rng.chance(0.5) { ticks.per_second } else { 2 * ticks.idle }
-  rng.below(longest)
-}
-
 test "the rules hold through any faults, and the cluster recovers" (seed: u32, weather: Weather) {
   set_time_limit(120s)
   var rng = random.stream(seed, 1)
@@ -267,35 +262,13 @@ test "a leader fails just as it sends its sleep messages, which arrive late" (se
   world.expect_recovery()
 }
 
-data Line { kind: Text, who: Size, start: Size, end: Size }
-
-// Unlike a drawn day's, these may start at midnight, last one tick or follow each other at once,
-// and a server's crashes overlap its partitions.
-fn draw_lines(config: Config, length: Size, edit rng: random.Rng) -> List<Line> {
-  var lines = List<Line>()
-  for kind in ["ride", "crash", "partition"] {
-    count = if kind == "ride" { config.groups } else { config.servers }
-    for who in 0..count {
-      var end: Size = 0
-      while end < length {
-        start = if rng.chance(0.4) { end } else { end + rng.below(2 * length) }
-        end = start + 1 + draw_pause(edit rng)
-        lines.push(Line { kind, who, start, end })
-      }
-    }
-  }
-
-  rng.shuffle(edit lines)
-  lines
-}
-
-fn World.check_outages(self, lines: [Line]) {
-  under_way = lines.filter(line => line.start <= @cluster.now < line.end)
+fn World.check_outages(self, spans: [Span]) {
+  under_way = spans.filter(span => span.start <= @cluster.now < span.end)
   for id, failures in @failures {
     expect @cluster.is_up[id] == not failures.has(:crash)
     for failure in Failure.all {
       expect failures.has(failure)
-        == under_way.any(line => line.kind == failure.name and line.who == id)
+        == under_way.any(span => span.kind == :outage(failure) and span.who == id)
     }
   }
 }
@@ -305,11 +278,15 @@ test "a file's day is played as written, and the rules hold" (seed: u32, weather
   var rng = random.stream(seed, 1)
   config = draw_config(4, edit rng)
   length = 6 * ticks.per_minute
-  lines = draw_lines(config, length, edit rng)
-  text =
-    lines.map(line => "{line.kind} {line.who} {times.exact(line.start)} {times.exact(line.end)}")
+  spacing = Spacing { touch_chance: 0.4, gap_limit: 2 * length }
+  var spans = draw_spans(config, length, spacing, edit rng)
+  rng.shuffle(edit spans)
+  lines = spans.map(span => {
+    "{span.kind.word()} {span.who} {times.exact(span.start)} {times.exact(span.end)}"
+  })
+
   bounds = Bounds { length, scooters: config.groups, servers: config.servers }
-  steps = day_file.parse(text.join("\n"), bounds).steps()
+  steps = day_file.parse(lines.join("\n"), bounds).steps()
 
   var world = World.new(config, weather.faults, seed)
   for now in 0..length {
@@ -321,13 +298,13 @@ test "a file's day is played as written, and the rules hold" (seed: u32, weather
       }
     }
 
-    world.check_outages(lines)
+    world.check_outages(spans)
     world.run(1)
   }
 
   world.expect_recovery()
   unlocks = world.fleet.unlocks(world.cluster.now)
-  rides = lines.filter(line => line.kind == "ride" and line.start < length)
+  rides = spans.filter(span => span.kind is :ride and span.start < length)
   expect unlocks.map(unlock => (unlock.scooter, unlock.start)).sorted()
     == rides.map(ride => (ride.who, ride.start)).sorted()
 }

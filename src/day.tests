@@ -1,4 +1,5 @@
-import ./plan { Kind, Span }
+import ./plan { Span }
+import ./rough_days { Spacing, draw_spans }
 import ./wire { ServerId }
 
 const config = Config { servers: 3, groups: 4, wake_limit: 2 }
@@ -40,28 +41,9 @@ test "on any network, only sleep is charged for liveness signals" (seed: u32, fa
   expect signals == if drawn.may_sleep { seconds * servers * (servers - 1) } else { 0 }
 }
 
-// One scooter's rides or one server's outages. They may start at midnight, last one tick, follow
-// each other at once or outlast the run.
-fn draw_spans(kind: Kind, who: Size, length: Size, edit rng: random.Rng) -> List<Span> {
-  var spans = List<Span>()
-  var end: Size = 0
-  while end < length {
-    start = if rng.chance(0.3) { end } else { end + rng.below(length) }
-    end = start + 1 + rng.below(if rng.chance(0.5) { ticks.per_second } else { 2 * ticks.idle })
-    spans.push(Span { kind, who, start, end })
-  }
-
-  spans
-}
-
 fn draw_plan(drawn: Config, length: Size, edit rng: random.Rng) -> Plan {
-  var spans = List<Span>()
-  for kind in [Kind.ride, :outage(:crash), :outage(:partition)] {
-    count = if kind is :ride { drawn.groups } else { drawn.servers }
-    for who in 0..count { spans += draw_spans(kind, who, length, edit rng) }
-  }
-
-  Plan.new(length, spans)
+  spacing = Spacing { touch_chance: 0.3, gap_limit: length }
+  Plan.new(length, draw_spans(drawn, length, spacing, edit rng))
 }
 
 // Plays the same day as `play`, but measures nothing, and shows the cluster at the end of each
