@@ -17,7 +17,7 @@ type World {
   cluster: Cluster,
   fleet: Fleet,
   failures: List<List<Failure>>,  // Those that each server has now.
-  crashed_at: List<Size>,
+  silent_since: List<Size>,  // When each last failed, or had an old packet sent again.
   awake: Set<(ServerId, GroupId)> = Set(),  // As of the last tick.
   leaders: Map<(GroupId, Term), ServerId> = Map(),
   histories: List<List<Entry>>,  // For each group, every entry that anyone has ever committed.
@@ -28,7 +28,7 @@ fn World.new(config: Config, faults: Faults, seed: Int) -> World {
     cluster: Cluster.new(config, faults, random.new(seed)),
     fleet: Fleet.new(config),
     failures: List.filled(config.servers, List<Failure>()),
-    crashed_at: List.filled(config.servers, Size(0)),
+    silent_since: List.filled(config.servers, Size(0)),
     histories: List.filled(config.groups, List<Entry>()),
   }
 }
@@ -45,7 +45,7 @@ fn World.mend_server(edit self, id: ServerId) {
 fn World.begin(edit self, failure: Failure, id: ServerId) {
   @cluster.begin(failure, id)
   @failures[id].push(failure)
-  @crashed_at[id] = @cluster.now
+  @silent_since[id] = @cluster.now
 }
 
 fn World.end(edit self, failure: Failure, id: ServerId) {
@@ -125,7 +125,7 @@ fn World.check_sleeper(self, sleeper: Replica) {
     expect entries.first_items(node.log.entries.size) == node.log.entries[..]
   }
 
-  is_long_gone = not @failures[leader].is_empty() and @cluster.now > @crashed_at[leader] + noticed
+  is_long_gone = not @failures[leader].is_empty() and @cluster.now > @silent_since[leader] + noticed
   if is_long_gone and leader != node.id and @cluster.is_up[node.id] {
     expect @cluster.servers[node.id].queue.has(node.group)
   }
@@ -214,7 +214,7 @@ fn World.arriving(self) -> List<Packet> {
 
 fn World.send_again(edit self, packet: Packet) {
   @cluster.network.send(packet)
-  @crashed_at[packet.from] = @cluster.now  // It may put off the suspicion of its sender.
+  @silent_since[packet.from] = @cluster.now  // It may put off the suspicion of its sender.
 }
 
 // The network's own delays are shorter than the idle time, so they never carry a sleep message
