@@ -1,4 +1,5 @@
 import ./network { Faults, Network }
+import ./sample_messages { vote_request }
 
 // One group that never sleeps, on a network of its own.
 type Group {
@@ -113,8 +114,7 @@ test "a follower that was cut off or restarted doesn't unseat the leader" (seed:
 
 test "a restart doesn't give a member a second vote in a term" {
   var node = Node.new(0, 0, [0, 1, 2], random.new(1)), out = Outbox.new(0)
-  candidacy = Candidacy { round: :real, log_size: 0, last_term: 0 }
-  request = Message { term: 1, body: :ask_vote(candidacy) }
+  request = vote_request(:real, term: 1, log_size: 0, last_term: 0)
   node.receive(1, request, edit out)
   node.restart()
   node.receive(2, request, edit out)

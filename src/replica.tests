@@ -1,5 +1,6 @@
 import random
-import ./wire { Append, Candidacy, Packet }
+import ./sample_messages { first_sleep, heartbeat, unlock, vote_request }
+import ./wire { Packet }
 
 // Three replicas that wake as soon as they ask to, on a network that takes no time.
 type Trio {
@@ -48,7 +49,6 @@ fn Trio.write(edit self, expected: Answer) {
 
 fn Trio.modes(self) -> List<Mode> { @replicas.map(replica => replica.mode) }
 
-const unlock = Write { number: 1, event: :unlock }
 const until_asleep = ticks.idle + ticks.heartbeat
 
 // Replica 0 leads in term 1, and all three are awake, with one committed entry.
@@ -117,8 +117,8 @@ test "waking starts the idle time again" {
 test "a message from an older term doesn't wake a sleeper" {
   var sleeper = copy sleeping_trio().replicas[each(0, 1)]
   var out = Outbox.new(sleeper.node.id)
-  candidacy = Candidacy { round: :real, log_size: 0, last_term: 0 }
-  expect sleeper.receive(2, Message { term: 0, body: :ask_vote(candidacy) }, edit out) == :ignored
+  request = vote_request(:real, term: 0, log_size: 0, last_term: 0)
+  expect sleeper.receive(2, request, edit out) == :ignored
   expect sleeper.held.is_empty()
 }
 
@@ -172,16 +172,15 @@ test "a trial election that the sleeping leader doesn't hear can't unseat it" {
 
 test "a delayed sleep message doesn't silence a newer term, even under the same leader" {
   var follower = copy awake_trio().replicas[1], out = Outbox.new(1)
-  heartbeat = Append { after: 1, after_term: 1, entries: [], committed: 1, wakes: 1 }
-  _ = follower.receive(each(0, 2), Message { term: 2, body: :append(heartbeat) }, edit out)
-  follower.receive_sleep(0, Sleep { term: 1, log_size: 1, wakes: 1 })
+  _ = follower.receive(each(0, 2), heartbeat(wakes: 1, term: 2), edit out)
+  follower.receive_sleep(0, first_sleep)
   expect follower.mode is :awake and follower.node.term == 2
 }
 
 test "a delayed sleep message doesn't hide a later write in the same term" {
   var trio = awake_trio()
   trio.write(:replicating)
-  trio.replicas[1].receive_sleep(0, Sleep { term: 1, log_size: 1, wakes: 1 })
+  trio.replicas[1].receive_sleep(0, first_sleep)
   expect trio.replicas[1].mode is :awake and not trio.replicas[1].node.log.is_all_committed()
 }
 
@@ -189,8 +188,7 @@ test "a sleep message doesn't commit a log of the right size from the wrong term
   var trio = awake_trio(), out = Outbox.new(1)
   trio.write(:replicating)
   edit follower = trio.replicas[1]
-  heartbeat = Append { after: 1, after_term: 1, entries: [], committed: 1, wakes: 1 }
-  _ = follower.receive(2, Message { term: 2, body: :append(heartbeat) }, edit out)
+  _ = follower.receive(2, heartbeat(wakes: 1, term: 2), edit out)
   follower.receive_sleep(2, Sleep { term: 2, log_size: 2, wakes: 1 })
   expect follower.mode is :awake and follower.node.log.committed == 1
 }
@@ -199,8 +197,7 @@ test "a sleeper ignores late answers, and holds a newer term until it's woken" {
   var leader = copy sleeping_trio().replicas[0], out = Outbox.new(0)
   expect leader.receive(1, Message { term: 1, body: :accepted(1) }, edit out) == :ignored
 
-  candidacy = Candidacy { round: :real, log_size: 1, last_term: 1 }
-  expect leader.receive(1, Message { term: 2, body: :ask_vote(candidacy) }, edit out) == :held
+  expect leader.receive(1, vote_request(:real, term: 2), edit out) == :held
   expect leader.mode is :asleep and out.packets.is_empty()
 
   leader.wake(false, edit out)

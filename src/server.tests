@@ -1,9 +1,9 @@
-import ./wire { Append, Candidacy, Entry, Event, Message, Payload, Sleep }
+import ./sample_messages { first_sleep, heartbeat, unlock, vote_request }
+import ./wire { Append, Entry, Event, Message, Payload, Sleep }
 
 // These tests play servers 1 and 2 to a real server 0. Server 1 leads the even groups of the ten,
 // and server 2 the odd ones.
 const config = Config { servers: 3, groups: 10, wake_limit: 2 }
-const sleep = Sleep { term: 1, log_size: 1, wakes: 1 }
 
 fn Server.hear(edit self, from: ServerId, take payload: Payload, boot: Size = 0) {
   @receive(Packet { from, to: 0, boot, payload })
@@ -29,11 +29,6 @@ fn first_append() -> Message {
   Message { term: 1, body: :append(append) }
 }
 
-fn heartbeat(wakes: Size, term: Size = 1) -> Message {
-  append = Append { after: 1, after_term: 1, entries: [], committed: 1, wakes }
-  Message { term, body: :append(append) }
-}
-
 // Every group follows its leader, and those from `first_asleep` on are asleep.
 fn follower(first_asleep: GroupId = 0, unlocks_first: Bool = false) -> Server {
   var rng = random.new(1)
@@ -42,7 +37,7 @@ fn follower(first_asleep: GroupId = 0, unlocks_first: Bool = false) -> Server {
   for group in 0..10 {
     leader = 1 + group % 2
     server.hear(leader, :raft(group, first_append()))
-    if group >= first_asleep { server.hear(leader, :sleep(group, sleep)) }
+    if group >= first_asleep { server.hear(leader, :sleep(group, first_sleep)) }
   }
 
   _ = server.take_packets()
@@ -84,7 +79,7 @@ test "a restart that's too quick to be suspected still queues that server's grou
 test "a sleep message from before the leader's restart is ignored" {
   var server = follower(first_asleep: 1)
   server.hear(1, :alive, boot: 1)
-  server.hear(1, :sleep(0, sleep), boot: 0)
+  server.hear(1, :sleep(0, first_sleep), boot: 0)
   expect server.replicas[0].mode is :awake
 }
 
@@ -96,16 +91,15 @@ test "a sleep message that outlives its leader doesn't leave the group asleep" {
   even: List<GroupId> = [0, 2, 4, 6, 8]
   group = even.first_where(id => server.replicas[id].node.leader == 1)
     else panic("some election timeouts are longer than the suspicion time")
-  server.hear(1, :sleep(group, sleep))
+  server.hear(1, :sleep(group, first_sleep))
   expect server.replicas[group].mode is :asleep
   expect server.run(ticks.suspect, [2], :leader_suspected) == [[group]]
 }
 
 test "a flood of messages wakes groups no faster than the limit" {
   var server = follower()
-  candidacy = Candidacy { round: :real, log_size: 1, last_term: 1 }
   for group in [9, 1, 9, 5] {
-    server.hear(1, :raft(GroupId(group), Message { term: 2, body: :ask_vote(candidacy) }))
+    server.hear(1, :raft(GroupId(group), vote_request(:real, term: 2)))
   }
 
   expect server.replicas.all((_, replica) => replica.mode is :asleep)
@@ -123,8 +117,7 @@ test "after its own restart, a server keeps its logs and wakes every group at th
 
 test "a message that was held for a sleeper doesn't survive a crash" {
   var server = follower()
-  candidacy = Candidacy { round: :real, log_size: 1, last_term: 1 }
-  server.hear(1, :raft(3, Message { term: 2, body: :ask_vote(candidacy) }))
+  server.hear(1, :raft(3, vote_request(:real, term: 2)))
   server.restart()
   expect server.run(5, [1, 2], :own_restart).size == 5
   expect server.replicas[3].node.term == 1
@@ -181,8 +174,7 @@ test "a follower that wakes for a failed leader forgets it, and so may vote at o
     expect server.run(ticks.suspect, [2], :leader_suspected) == [[0, 2]]
   }
 
-  candidacy = Candidacy { round: :trial, log_size: 1, last_term: 1 }
-  server.hear(2, :raft(0, Message { term: 1, body: :ask_vote(candidacy) }))
+  server.hear(2, :raft(0, vote_request(:trial, term: 1)))
   expect server.out.packets.last()?.payload == :raft(0, Message { term: 1, body: :vote(:trial) })
 }
 
@@ -220,7 +212,7 @@ test "a delayed sleep message doesn't silence a newer term that arrived during t
   // Two packets that server 1 sent earlier arrive late, one before the group wakes and one after.
   server.hear(1, :raft(0, heartbeat(wakes: each(1, 2), term: each(1, 2))))
   expect server.run(1, [1, 2], :leader_message) == [[0]]
-  server.hear(1, :sleep(0, sleep))
+  server.hear(1, :sleep(0, first_sleep))
   expect server.replicas[0].mode is :awake
   expect server.replicas[0].node.term == 3
 }
@@ -255,7 +247,7 @@ fn wakes_for(earlier: [Payload], last: Message) -> Bool {
   server.queue.has(0)
 }
 
-fn slept(wakes: Size) -> Payload { :sleep(0, Sleep { ..sleep, wakes }) }
+fn slept(wakes: Size) -> Payload { :sleep(0, Sleep { ..first_sleep, wakes }) }
 
 test wakes_for {
   [slept(2)], heartbeat(2)                         => false
@@ -279,8 +271,6 @@ test "a follower that has woken or restarted answers a heartbeat from before its
   answer: Payload = :raft(0, Message { term: 1, body: :accepted(1) })
   expect server.take_packets().any(packet => packet.payload == answer)
 }
-
-const unlock = Write { number: 1, event: :unlock }
 
 // An append whose write is already committed, and is neither its first entry nor its last.
 fn entries_with(event: Event, wakes: Size = 2, term: Size = 1) -> Message {
@@ -344,8 +334,7 @@ test "a scooter's unlock hurries a replica that has already committed it" {
 }
 
 test "a heartbeat or a call for an election neither hurries a replica nor undoes its hurry" {
-  candidacy = Candidacy { round: :real, log_size: 1, last_term: 1 }
-  message = each(heartbeat(wakes: 2), Message { term: 2, body: :ask_vote(candidacy) })
+  message = each(heartbeat(wakes: 2), vote_request(:real, term: 2))
   var server = follower(unlocks_first: true)
   server.hear(2, :alive, boot: 1)
   server.hear(1, :raft(2, message))
