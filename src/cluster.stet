@@ -106,6 +106,10 @@ fn Cluster.deliver_packets(edit self) {
 }
 
 fn Cluster.tick_servers(edit self) {
+  claim every id, server in @servers {
+    server.uptime == (old @servers)[id].uptime + Int(@is_up[id])
+  }
+
   for id in 0..@servers.size {
     invariant every at, server in @servers {
       server.uptime == (old @servers)[at].uptime + Int(at < id and @is_up[at])
@@ -120,6 +124,8 @@ fn Cluster.tick_server(edit self, id: ServerId) {
   woken = @servers[id].tick()
   packets = @servers[id].take_packets()
   @census.note_tick(woken, packets)
+
+  // The census has been told of all that this tick changed.
   prove every group: GroupId {
     @servers[id].is_active(group) == (old @servers)[id].is_active(group) or @census.stale.has(group)
   }

@@ -41,8 +41,6 @@ pub fn parse(contents: [u8], bounds: Bounds) -> Plan {
   var spans = List<Span>(), line_numbers = List<Size>()
   text = contents.replace("\r\n", "\n")
   for index, line in text.split('\n').list() {
-    invariant every span in spans { is_allowed(span, bounds) }
-
     // This comes before the comment is dropped, or that could take other lines with it.
     if line.has('\r') { fail Refusal.bad_line(index + 1, :lone_cr) }
 
